@@ -1,0 +1,107 @@
+// These tests run the real main on a simulated network, disk and clock.
+import tasks
+import server/scenarios { checkpoint, power_loss, send_sigterm, set_disk_fault, start, write_bytes }
+
+with scenarios
+
+fn with_server(scenario: fn()) {
+  scenarios.run(main, settings: ["--listen", "127.0.0.1:8090"], scenario)
+}
+
+// Sends text on the named connection, which stays open, and returns the lines that arrive.
+fn exchange(connection: Str, text: Str) -> List<Text> {
+  write_bytes(connection, text, 1s).bytes().utf8_lossy().lines().map(line => "{line}")
+}
+
+fn connect(connection: Str) { _ = exchange(connection, "") }
+
+// Sends a command, and returns its reply.
+fn send(connection: Str, command: Str) -> Text { exchange(connection, "{command}\n").join("\n") }
+
+// Signs up on a connection of the same name, and returns the line that signs in again.
+fn join(name: Str) -> Text {
+  connect(name)
+  reply = send(name, "join {name}")
+  reply.cut_text("keep this line: ").1 else panic("{name} couldn't join: {reply}")
+}
+
+// ## Connections and players
+
+test "a visitor is welcomed, may mistype, and can leave" {
+  with_server(() => {
+    expect exchange("ann", "")[0] == "Welcome to the Bubbling Number Fountain!"
+    expect send("ann", "\r\nHELP\r").contains("join NAME KEY")
+    expect send("ann", "hlep") == "! That isn't a command. Try: help"
+
+    reply = write_bytes("ann", "quit\nhelp\n", 1s)
+    expect reply.bytes() == "Goodbye.\n" and reply.is_closed()
+  })
+}
+
+test "a client that begins with nonsense is closed, and its later lines aren't run" {
+  with_server(() => {
+    connect("stranger")
+    reply = write_bytes("stranger", "EHLO there\njoin ann\n", 1s)
+    expect reply.bytes() == "! That isn't a command. Connect again, and begin with: help\n"
+    expect reply.is_closed()
+    _ = join("ann")
+  })
+}
+
+test "a line that's too long ends the connection" {
+  with_server(() => {
+    connect("ann")
+    expect send("ann", "help".pad_end(257)) == "! That line is too long. Goodbye."
+  })
+}
+
+test "only the right key gets a name back, even after a power failure" {
+  with_server(() => {
+    ann_returns = join("ann")
+    bo_returns = join("bo")
+    power_loss()
+    start([])
+
+    connect("thief")
+    expect send("thief", "join ANN") == "! That name is taken. If it's yours: join NAME KEY"
+    reply = write_bytes("thief", "{bo_returns.replace("join bo", "join ann")}\n", 1s)
+    expect reply.bytes() == "! That name and key don't match. Goodbye.\n" and reply.is_closed()
+
+    connect("owner")
+    expect send("owner", ann_returns) == "Welcome back, ann."
+  })
+}
+
+test "when several visitors ask for a name at once, only one gets it" {
+  with_server(() => {
+    replies = simulate(only: [], () => tasks.map_index(3, i => {
+      connect("client-{i}")
+      send("client-{i}", "join ann")
+    }))
+
+    expect replies.count(reply => reply.starts_with("Welcome, ann.")) == 1
+    expect replies.count(reply => reply.starts_with("! That name is taken.")) == 2
+  })
+}
+
+test "a move that can't be saved says so, and works once there's room" {
+  with_server(() => {
+    connect("ann")
+    set_disk_fault(:full)
+    expect send("ann", "join ann")
+      == "! That couldn't be saved, so nothing has changed. Try again later."
+    set_disk_fault(:ok)
+    expect send("ann", "join ann").starts_with("Welcome, ann.")
+  })
+}
+
+test "a shutdown says goodbye, and doesn't wait for an idle client" {
+  with_server(() => {
+    _ = join("ann")
+    since = checkpoint()
+    send_sigterm()
+    expect since.exit_codes() == [0]
+    expect checkpoint().at - since.at < 3000
+    expect exchange("ann", "") == ["! The fountain is closing. Goodbye."]
+  })
+}

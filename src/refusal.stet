@@ -1,0 +1,10 @@
+// Why a command was refused, and what its player is told. A refused command changes nothing.
+
+pub table Refusal | message: Str {
+  unknown         | "That isn't a command. Try: help"
+  join_usage      | "Try: join NAME, with up to 16 letters and digits. To come back: join NAME KEY"
+  name_taken      | "That name is taken. If it's yours: join NAME KEY"
+  wrong_key       | "That name and key don't match. Goodbye."
+  no_more_names   | "The fountain has no room for more players."
+  too_fast        | "Not so fast. Try again in a few seconds."
+}

@@ -1,0 +1,111 @@
+// Handles one connection. A move gets its reply only once it's safely on disk.
+import error
+import net
+import server/auth_throttle
+import server/listener
+import server/rules
+import ./fountain { database }
+import ./players { Name }
+import ./protocol { Command }
+import ./refusal { Refusal }
+
+const max_line_size = 256
+
+const welcome = """
+  Welcome to the Bubbling Number Fountain!
+  Type help for the commands, or join NAME to play.
+  """
+
+pub const options: listener.Options = listener.Options {
+  idle_timeout: 30m,
+  read_timeout: 5m,
+  shutdown_timeout: 4s,
+  files_per_connection: 0,
+}
+
+type Session { player: Name? = none, has_sent_command: Bool = false, is_over: Bool = false }
+
+pub fn handle_connection(edit connection: listener.Connection) {
+  var session = Session {}
+  connection.send("{welcome}\n")
+  while not session.is_over {
+    connection.mark_idle()  // A shutdown doesn't wait for a connection that is between commands.
+    line = connection.read_line(max_line_size)
+    if line.trim().is_empty() { continue }
+    connection.send("{session.answer(line, connection.socket)}\n")
+  }
+}
+
+pub fn send_goodbye(socket: net.Conn, reason: listener.EndReason) {
+  message = match reason {
+    :full => "The fountain is too crowded."
+    :idle => "You've been silent for a long time."
+    :draining => "The fountain is closing."
+    :too_long => "That line is too long."
+    :stopped(_) | :closed | :aborted => return
+  }
+
+  _ = Net.write(socket, "! {message} Goodbye.\n")
+}
+
+fn Session.answer(edit self, line: [u8], socket: net.Conn) -> Text {
+  @run(protocol.parse(line), socket) catch e {
+    match e {
+      Refusal(reason) => @refuse(reason)
+      error.Error(failure) => {
+        Log.line("can't save a move: {failure}")
+        if failure.had_no_effect() {
+          "! That couldn't be saved, so nothing has changed. Try again later."
+        } else {
+          "! That may not have been saved. Look before you try again."
+        }
+      }
+    }
+  }
+}
+
+fn Session.refuse(edit self, reason: Refusal) -> Text {
+  // People mistype, but a client that begins with nonsense may be speaking another protocol, so
+  // its later lines mustn't run as commands.
+  if reason is :unknown and not @has_sent_command {
+    @is_over = true
+    return "! That isn't a command. Connect again, and begin with: help"
+  }
+
+  if reason is :wrong_key { @is_over = true }
+  "! {reason.message}"
+}
+
+fn Session.run(edit self, command: Command, socket: net.Conn) -> Text {
+  @has_sent_command = true
+  match command {
+    :help => protocol.help
+    :quit => {
+      @is_over = true
+      "Goodbye."
+    }
+    :sign_up(name) => @sign_up(name)
+    :sign_in(name, key) => @sign_in(name, key, socket)
+  }
+}
+
+fn Session.sign_up(edit self, name: Name) -> Text {
+  key = players.new_key()
+  database.change(rules.no_caller(), (state, _) => state.sign_up(name, players.hash_key(key)))
+  @player = name
+  "Welcome, {name}. To come back, keep this line: join {name} {key}"
+}
+
+fn Session.sign_in(edit self, name: Name, key: Str, socket: net.Conn) -> Text {
+  outcome = auth_throttle.attempt(auth_throttle.from_conn(socket), () => {
+    if database.state().recognizes(name, key) { some(name) } else { none }
+  })
+
+  match outcome {
+    :valid(player) => @player = player
+    :invalid => fail Refusal.wrong_key
+    :try_later => fail Refusal.too_fast
+  }
+
+  "Welcome back, {name}."
+}
