@@ -2,13 +2,16 @@
 // draft, which is thrown away if the move is refused.
 import server/saved_state
 import server/store
+import ./gates { Gates }
 import ./players { KeyHash, Name, Player }
 import ./refusal { Refusal }
+import ./tubes { Link }
 
 const max_players = 100_000
 
 pub type Fountain {
   pub readonly players: store.Table<Name, Player> = store.Table(max_rows: max_players),
+  pub readonly gates: Gates = gates.starting_gates(),
 }
 
 pub Fountain is store.Tables
@@ -37,3 +40,7 @@ pub fn Fountain.sign_up(edit self, name: Name, key_hash: KeyHash) {
 pub fn Fountain.recognizes(self, name: Name, key: Str) -> Bool {
   @players.get(name) is some(player) and player.has_key(key)
 }
+
+// ## Building
+
+pub fn Fountain.build(edit self, builder: Name, link: Link) { @gates.build(link, builder) }

@@ -105,3 +105,43 @@ test "a shutdown says goodbye, and doesn't wait for an idle client" {
     expect exchange("ann", "") == ["! The fountain is closing. Goodbye."]
   })
 }
+
+// ## Building
+
+test "a gate that one player builds is there for everyone, but a visitor can only look" {
+  with_server(() => {
+    _ = join("ann")
+    expect send("ann", "build 1 d b") == "Built 1 B D."
+
+    connect("visitor")
+    expect send("visitor", "build 8 a b") == "! You need a name for that. Try: join NAME"
+    expect send("visitor", "look") == """
+                A   B   C   D   E   F
+      surface ~~~~~~~~~~~~~~~~~~~~~~~~
+            8   |   |   |   |   |   |
+            7   |   |   |   |   |   |
+            6   |   |   |   |   |   |
+            5   |   o===o   |   |   |   5 B C
+                |   |   |   o===o   |   5 D E
+            4   o===o   |   |   |   |   4 A B
+                |   |   o===o   |   |   4 C D
+                |   |   |   |   o===o   4 E F
+            3   o===========o   |   |   3 A D
+            2   |   o===o   |   |   |   2 B C
+                |   |   |   o===o   |   2 D E
+            1   o===================o   1 A F
+                |   o=======o   |   |   1 B D  by ann
+                |   |   o=======o   |   1 C E
+      """
+  })
+}
+
+test "when several builders want the same tube at once, only one gets it" {
+  with_server(() => {
+    for name in ["b", "c", "d"] { _ = join(name) }
+    replies =
+      simulate(only: [], () => tasks.map(["b", "c", "d"], name => send(name, "build 7 a {name}")))
+    expect replies.count(reply => reply.starts_with("Built")) == 1
+    expect replies.count(reply => reply.starts_with("! One of those tubes")) == 2
+  })
+}

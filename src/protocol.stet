@@ -1,12 +1,15 @@
 // Turns a player's line into a command. Case doesn't matter.
 import ./players { Name }
 import ./refusal { Refusal }
+import ./tubes { Height, Link, Tube }
 
-pub type Command = help | quit | sign_up(Name) | sign_in(name: Name, key: Text)
+pub type Command = help | quit | sign_up(Name) | sign_in(name: Name, key: Text) | look | build(Link)
 
 pub const help = """
   join NAME             become a player, and get a key
   join NAME KEY         come back as that player
+  look                  see the gates
+  build 3 A D           connect tubes A and D at height 3
   help, quit
   """
 
@@ -19,6 +22,8 @@ pub fn parse(line: [u8]) -> Command fails Refusal {
     "help" => :help
     "quit" => :quit
     "join" => parse_join(arguments) else fail Refusal.join_usage
+    "look" => :look
+    "build" => :build(parse_link(arguments) else fail Refusal.gate_usage)
     else => fail Refusal.unknown
   }
 }
@@ -31,7 +36,25 @@ fn parse_join(arguments: [Str]) -> Command? {
   }
 }
 
+// The tubes may come in either order, since a gate always sends the smaller number left.
+fn parse_link(arguments: [Str]) -> Link? {
+  [height, first, second] = arguments else return none
+  (a, b) = (try parse_tube(first), try parse_tube(second))
+  if a == b { return none }
+  Link { height: try Height.of(try height.to_int()), left: min(a, b), right: max(a, b) }
+}
+
+fn parse_tube(word: Str) -> Tube? {
+  [letter] = word.bytes else return none
+  Tube.of(Int(letter) - 'a')
+}
+
 expect parse("  JOIN Ann ") == :sign_up("ann")
 expect parse("join ann 00ff") == :sign_in("ann", "00ff")
 expect parse(each("join", "join a-b", "join abcdefghijklmnopq", "join a b c")) fails :join_usage
 expect parse(each("", "dance")) fails :unknown
+expect parse(each("build 8 A F", "build 8 f a")) == :build(Link { height: 8, left: 0, right: 5 })
+
+expect parse(
+  "build {each("", "0 a b", "9 a b", "1 a a", "1 a g", "1 1 2", "1 ab c", "1 a b c")}"
+) fails :gate_usage

@@ -6,5 +6,8 @@ pub table Refusal | message: Str {
   name_taken      | "That name is taken. If it's yours: join NAME KEY"
   wrong_key       | "That name and key don't match. Goodbye."
   no_more_names   | "The fountain has no room for more players."
+  not_joined      | "You need a name for that. Try: join NAME"
+  gate_usage      | "Give a height from 1 to 8 and two different tubes from A to F, as in: 3 A D"
+  tube_taken      | "One of those tubes already has a gate at that height."
   too_fast        | "Not so fast. Try again in a few seconds."
 }

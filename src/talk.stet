@@ -5,6 +5,7 @@ import server/auth_throttle
 import server/listener
 import server/rules
 import ./fountain { database }
+import ./pictures
 import ./players { Name }
 import ./protocol { Command }
 import ./refusal { Refusal }
@@ -86,8 +87,16 @@ fn Session.run(edit self, command: Command, socket: net.Conn) -> Text {
     }
     :sign_up(name) => @sign_up(name)
     :sign_in(name, key) => @sign_in(name, key, socket)
+    :look => pictures.of_gates(database.state().gates)
+    :build(link) => {
+      builder = @name()
+      database.change(rules.no_caller(), (state, _) => state.build(builder, link))
+      "Built {pictures.gate_name(link)}."
+    }
   }
 }
+
+fn Session.name(self) -> Name { @player else fail Refusal.not_joined }
 
 fn Session.sign_up(edit self, name: Name) -> Text {
   key = players.new_key()

@@ -1,0 +1,60 @@
+// The gates that are in place. Only this module can change them.
+import server/store
+import ./players { Name }
+import ./refusal { Refusal }
+import ./tubes { Link }
+
+pub data Gate {
+  link: Link,
+  builder: Name?,  // This is none for the gates that the fountain starts with.
+}
+
+pub type Gates { pub readonly all: List<Gate> = [] }
+  // No tube belongs to two gates at the same height.
+  // allow(slow-guard): there is only room for three gates at each of the eight heights.
+  claim every i in 0..@all.size {
+    every j in 0..i { not share_a_tube(@all[i].link, @all[j].link) }
+  }
+
+pub Gates is store.Row
+
+fn share_a_tube(a: Link, b: Link) -> Bool {
+  claim result
+    == (a.height == b.height
+      and any tube in 0..tubes.tube_count { a.touches(tube) and b.touches(tube) })
+
+  a.height == b.height and (a.touches(b.left) or a.touches(b.right))
+}
+
+// A new fountain has ten of the twelve gates that would sort every row, so that builders and
+// challengers both have something to do from the start.
+pub fn starting_gates() -> Gates {
+  var gates = Gates {}
+  for (height, left, right) in [
+    (1, 0, 5),
+    (1, 2, 4),
+    (2, 1, 2),
+    (2, 3, 4),
+    (3, 0, 3),
+    (4, 0, 1),
+    (4, 2, 3),
+    (4, 4, 5),
+    (5, 1, 2),
+    (5, 3, 4),
+  ] {
+    gates.build(Link { height, left, right }, none) catch _ { panic("the starting gates clash") }
+  }
+
+  gates
+}
+
+pub fn Gates.links(self) -> List<Link> { @all.map(gate => gate.link) }
+
+pub fn Gates.build(edit self, link: Link, builder: Name?) {
+  // A gate can be built exactly when both of its tubes are free at that height.
+  claim fails == (old @all).any(gate => share_a_tube(gate.link, link))
+  claim @all == if succeeds { old @all + [Gate { link, builder }] } else { old @all }
+
+  if @all.any(gate => share_a_tube(gate.link, link)) { fail Refusal.tube_taken }
+  @all.push(Gate { link, builder })
+}

@@ -1,0 +1,21 @@
+fn link(height: tubes.Height, left: tubes.Tube, right: tubes.Tube) -> Link {
+  Link { height, left, right }
+}
+
+test "a gate can't share a tube at its height, but may cross another gate" {
+  var gates = Gates {}
+  gates.build(link(2, 1, 3), "ann")
+  clashing = each(link(2, 1, 3), link(2, 0, 1), link(2, 1, 2), link(2, 2, 3), link(2, 3, 5))
+  expect gates.build(clashing, "bo") fails :tube_taken
+
+  gates.build(link(2, 2, 4), "bo")
+  gates.build(link(3, 1, 3), "bo")
+  expect gates.links() == [link(2, 1, 3), link(2, 2, 4), link(3, 1, 3)]
+}
+
+test "two more gates make the starting ones sort any row" (row: tubes.Row) {
+  var gates = starting_gates()
+  gates.build(link(1, 1, 3), "ann")
+  gates.build(link(3, 2, 5), "ann")
+  expect tubes.sorts(gates.links(), row)
+}

@@ -1,0 +1,47 @@
+// Draws the fountain in plain text, with the surface at the top.
+import ./gates { Gate, Gates }
+import ./tubes { Link, Tube }
+
+const margin = 8
+const tube_width = 4
+
+pub fn letter(tube: Tube) -> Char { Char(u8('A' + tube)) }
+
+// Names a gate as a command does, as in "3 A D".
+pub fn gate_name(link: Link) -> Text { "{link.height} {letter(link.left)} {letter(link.right)}" }
+
+// One line of a picture: a label, a cell for each tube, and a remark.
+fn line(label: Str, cell: fn(Tube) -> Text, remark: Str = "") -> Text {
+  var text = "{label} ".pad_start(margin)
+  for tube in 0..tubes.tube_count { text.add(cell(tube).pad_end(tube_width)) }
+  "{text}  {remark}".trim_end()
+}
+
+fn heading() -> Text { line("", tube => "  {letter(tube)}") }
+
+// Gates at the same height may cross, so each has a line to itself.
+pub fn of_gates(in_place: Gates) -> Text {
+  var lines: List<Text> = [heading(), line("surface", _ => "~~~~")]
+  for height in reverse 1..=tubes.top_height {
+    here = in_place.all.filter(gate => gate.link.height == height).sorted_by(gate => gate.link.left)
+    if here.is_empty() { lines.push(line("{height}", _ => "  |")) }
+    for index, gate in here {
+      label = if index == 0 { "{height}" } else { "" }
+      lines.push(line(label, tube => gate_cell(gate, tube), gate_remark(gate)))
+    }
+  }
+
+  lines.join("\n")
+}
+
+fn gate_cell(gate: Gate, tube: Tube) -> Text {
+  Link { left, right, .. } = gate.link
+  if tube == left { return "  o=" }
+  if tube == right { return "==o" }
+  if left < tube < right { "====" } else { "  |" }
+}
+
+fn gate_remark(gate: Gate) -> Text {
+  owner = if gate.builder is some(name) { "  by {name}" } else { "" }
+  "{gate_name(gate.link)}{owner}"
+}
