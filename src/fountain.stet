@@ -2,6 +2,7 @@
 // draft, which is thrown away if the move is refused.
 import server/saved_state
 import server/store
+import ./arrangements
 import ./gates { Gates }
 import ./players { KeyHash, Name, Player }
 import ./refusal { Refusal }
@@ -43,4 +44,13 @@ pub fn Fountain.recognizes(self, name: Name, key: Str) -> Bool {
 
 // ## Building
 
-pub fn Fountain.build(edit self, builder: Name, link: Link) { @gates.build(link, builder) }
+// What a builder's move has done to the fountain.
+pub data Progress { wrong_before: Size, wrong_after: Size }
+
+pub fn Fountain.build(edit self, builder: Name, link: Link) -> Progress {
+  wrong_before = @count_wrong()
+  @gates.build(link, builder)
+  Progress { wrong_before, wrong_after: @count_wrong() }
+}
+
+pub fn Fountain.count_wrong(self) -> Size { arrangements.count_wrong(@gates.links()) }

@@ -111,7 +111,8 @@ test "a shutdown says goodbye, and doesn't wait for an idle client" {
 test "a gate that one player builds is there for everyone, but a visitor can only look" {
   with_server(() => {
     _ = join("ann")
-    expect send("ann", "build 1 d b") == "Built 1 B D."
+    expect send("ann", "build 1 d b")
+      == "Built 1 B D. The fountain sorts 576 of the 720 arrangements (it was 468)."
 
     connect("visitor")
     expect send("visitor", "build 8 a b") == "! You need a name for that. Try: join NAME"
@@ -132,6 +133,7 @@ test "a gate that one player builds is there for everyone, but a visitor can onl
             1   o===================o   1 A F
                 |   o=======o   |   |   1 B D  by ann
                 |   |   o=======o   |   1 C E
+      The fountain sorts 576 of the 720 arrangements.
       """
   })
 }

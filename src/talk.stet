@@ -5,10 +5,10 @@ import server/auth_throttle
 import server/listener
 import server/rules
 import ./fountain { database }
-import ./pictures
 import ./players { Name }
 import ./protocol { Command }
 import ./refusal { Refusal }
+import ./reports
 
 const max_line_size = 256
 
@@ -87,11 +87,13 @@ fn Session.run(edit self, command: Command, socket: net.Conn) -> Text {
     }
     :sign_up(name) => @sign_up(name)
     :sign_in(name, key) => @sign_in(name, key, socket)
-    :look => pictures.of_gates(database.state().gates)
+    :look => reports.look(database.state())
     :build(link) => {
       builder = @name()
-      database.change(rules.no_caller(), (state, _) => state.build(builder, link))
-      "Built {pictures.gate_name(link)}."
+      reports.built(
+        link,
+        database.change(rules.no_caller(), (state, _) => state.build(builder, link)),
+      )
     }
   }
 }
