@@ -1,23 +1,44 @@
 // The fountain's saved state, and the moves that change it. Nothing here waits. Each move edits a
 // draft, which is thrown away if the move is refused.
+import server/rules
 import server/saved_state
 import server/store
-import ./arrangements
+import ./arrangements { Arrangement, Points }
 import ./gates { Gates }
 import ./players { KeyHash, Name, Player }
 import ./refusal { Refusal }
-import ./tubes { Link }
+import ./tubes { Link, Row }
 
 const max_players = 100_000
 
+// A challenge that came out wrong, with the gates that it met.
+pub data Failure { row: Row, links: List<Link>, finder: Name, worth: Points }
+
+data Ranking { points: store.Index<Int> }
+
+Ranking is store.Indexes<Name, Player> {
+  fn add_keys(edit self, _name: Name, player: Player) { @points.add(-player.points) }
+}
+
 pub type Fountain {
-  pub readonly players: store.Table<Name, Player> = store.Table(max_rows: max_players),
+  players: store.Table<Name, Player, store.InMemory, Ranking> = store.Table(max_rows: max_players),
   pub readonly gates: Gates = gates.starting_gates(),
+
+  // The known failures. There is room for all of them, as there are only 720 arrangements.
+  pub readonly failures: store.Table<Arrangement, Failure> = store.Table(),
+
+  // What each player has been paid for finding each arrangement.
+  payments: store.Table<(Name, Arrangement), Points> = store.Table(),
 }
 
 pub Fountain is store.Tables
 
 pub const database = saved_state.Database<Fountain>.new()
+
+// Makes a move as one change, and waits until it's on disk.
+pub fn save<T: Copy + Owned>(move: pure fn(edit Fountain) -> T fails Refusal uses nothing) -> T {
+  database.change(rules.no_caller(), (state, _) => move(edit state))
+}
 
 pub Fountain is saved_state.Stored {
   // This runs after every change, and nothing is saved if a rule is broken.
@@ -42,6 +63,21 @@ pub fn Fountain.recognizes(self, name: Name, key: Str) -> Bool {
   @players.get(name) is some(player) and player.has_key(key)
 }
 
+pub fn Fountain.points(self, name: Name) -> Points? { @players.get(name)?.points }
+
+spec fn Fountain.score(self, name: Name) -> Int { @players.row(name)?.points else 0 }
+
+// The players with the most points, best first, and by name where they tie.
+pub fn Fountain.leaders(self, count: Size) -> List<(Name, Player)> {
+  @players.all_by(it => it.points).limit(count).to_list()
+}
+
+fn Fountain.pay(edit self, name: Name, points: Points) {
+  if not @players.update(name, player => { player.points += points }) {
+    panic("only players who have joined make moves")
+  }
+}
+
 // ## Building
 
 // What a builder's move has done to the fountain.
@@ -54,3 +90,52 @@ pub fn Fountain.build(edit self, builder: Name, link: Link) -> Progress {
 }
 
 pub fn Fountain.count_wrong(self) -> Size { arrangements.count_wrong(@gates.links()) }
+
+// ## Challenges
+
+pub type Verdict =
+  | in_order
+  | known(finder: Name)
+  | found(Points)
+  | found_again  // It had been fixed, but this player was paid for finding it before.
+
+pub data Judgment { links: List<Link>, verdict: Verdict }
+
+// Releasing a row and judging it are one change, so no gate can be moved in between.
+pub fn Fountain.challenge(edit self, challenger: Name, row: Row) -> Judgment {
+  // A challenge is judged against the gates in place at its release.
+  spec held = tubes.sorts((old @gates).links(), row)
+  claim result.links == (old @gates).links()
+  claim (result.verdict is :in_order) == held
+
+  // It's paid exactly when it's a failure that isn't known, and that hasn't paid this player
+  // before.
+  spec was_known = (old @failures).row(arrangements.of(row)) is not none
+  spec was_paid = (old @payments).row((challenger, arrangements.of(row))) is not none
+  claim (result.verdict is :found(_)) == (not held and not was_known and not was_paid)
+  claim if result.verdict is :found(points) {
+    points > 0 and @score(challenger) == (old self).score(challenger) + points
+  }
+
+  // An already known failure earns nothing, for anyone, and nor does a row that comes out in order.
+  claim if held or was_known { identical(@players, old @players) }
+
+  links = @gates.links()
+  verdict = @judge(challenger, links, row)
+  Judgment { links, verdict }
+}
+
+fn Fountain.judge(edit self, challenger: Name, links: [Link], row: Row) -> Verdict {
+  if tubes.sorts(links, row) { return :in_order }
+  arrangement = arrangements.of(row)
+  if @failures.get(arrangement) is some(known) { return :known(known.finder) }
+
+  worth = arrangements.worth(arrangements.count_wrong(links))
+  @failures.insert(arrangement, Failure { row, links, finder: challenger, worth })
+
+  // Otherwise a builder could take a gate out and put it back, and be paid each time.
+  if @payments.has((challenger, arrangement)) { return :found_again }
+  @payments.insert((challenger, arrangement), worth)
+  @pay(challenger, worth)
+  :found(worth)
+}

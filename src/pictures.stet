@@ -1,6 +1,6 @@
 // Draws the fountain in plain text, with the surface at the top.
 import ./gates { Gate, Gates }
-import ./tubes { Link, Tube }
+import ./tubes { Link, Row, Tube }
 
 const margin = 8
 const tube_width = 4
@@ -44,4 +44,34 @@ fn gate_cell(gate: Gate, tube: Tube) -> Text {
 fn gate_remark(gate: Gate) -> Text {
   owner = if gate.builder is some(name) { "  by {name}" } else { "" }
   "{gate_name(gate.link)}{owner}"
+}
+
+// Draws a row as it leaves each height that has gates. The numbers that have just been swapped are
+// in brackets.
+pub fn of_ascent(links: [Link], released: Row) -> Text {
+  surfaced = tubes.rise(links, released)
+  ending = if tubes.is_in_order(surfaced) { "in order" } else { "OUT OF ORDER" }
+  var lines: List<Text> = [heading(), line("surface", tube => bubble(surfaced[tube]), ending)]
+  for height in reverse 1..=tubes.top_height {
+    here = links.filter(link => link.height == height).sorted_by(link => link.left)
+    if here.is_empty() { continue }
+    row = tubes.rise_to(height + 1, links, released)
+    swapping = here.filter(link => tubes.swaps(link, links, released))
+    remark = swapping.map(link => "{letter(link.left)}<>{letter(link.right)}").join(" ")
+    lines.push(
+      line(
+        "{height}",
+        tube => bubble(row[tube], is_marked: swapping.any(link => link.touches(tube))),
+        remark,
+      )
+    )
+  }
+
+  lines.push(line("release", tube => bubble(released[tube])))
+  lines.join("\n")
+}
+
+fn bubble(number: tubes.Bubble, is_marked: Bool = false) -> Text {
+  digits = "{number}".pad_start(2)
+  if is_marked { "({digits})" } else { " {digits}" }
 }

@@ -1,6 +1,7 @@
 // Players, and the secret keys that let them come back under the same name.
 import codec
 import sha256
+import ./arrangements { Points }
 
 pub const max_name_size = 16
 
@@ -14,7 +15,7 @@ fn is_name(text: Str) -> Bool {
 // Only a key's hash is saved, so a copy of the data doesn't let anyone play as someone else.
 pub type KeyHash = [u8; 32]
 
-pub data Player { key_hash: KeyHash }
+pub data Player { key_hash: KeyHash, points: Points = 0 }
 
 pub fn new_key() -> Text { codec.hex(Random.bytes(16)) }
 

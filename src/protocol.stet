@@ -1,16 +1,27 @@
 // Turns a player's line into a command. Case doesn't matter.
 import ./players { Name }
 import ./refusal { Refusal }
-import ./tubes { Height, Link, Tube }
+import ./tubes { Bubble, Height, Link, Row, Tube }
 
-pub type Command = help | quit | sign_up(Name) | sign_in(name: Name, key: Text) | look | build(Link)
+pub type Command =
+  | help
+  | quit
+  | sign_up(Name)
+  | sign_in(name: Name, key: Text)
+  | look
+  | build(Link)
+  | challenge(Row)
+  | scores
 
 pub const help = """
-  join NAME             become a player, and get a key
-  join NAME KEY         come back as that player
-  look                  see the gates
-  build 3 A D           connect tubes A and D at height 3
-  help, quit
+  Rows of six numbers rise through tubes A to F. Each gate sends its smaller number left.
+  Earn points by finding rows that surface out of order.
+    join NAME               become a player, and get a key
+    join NAME KEY           come back as that player
+    look                    see the gates
+    build 3 A D             connect tubes A and D at height 3
+    challenge 6 5 4 3 2 1   release a row of your own
+    scores, help, quit
   """
 
 pub fn parse(line: [u8]) -> Command fails Refusal {
@@ -24,6 +35,8 @@ pub fn parse(line: [u8]) -> Command fails Refusal {
     "join" => parse_join(arguments) else fail Refusal.join_usage
     "look" => :look
     "build" => :build(parse_link(arguments) else fail Refusal.gate_usage)
+    "challenge" => :challenge(parse_row(arguments) else fail Refusal.row_usage)
+    "scores" => :scores
     else => fail Refusal.unknown
   }
 }
@@ -49,6 +62,13 @@ fn parse_tube(word: Str) -> Tube? {
   Tube.of(Int(letter) - 'a')
 }
 
+fn parse_row(arguments: [Str]) -> Row? {
+  if arguments.size != tubes.tube_count { return none }
+  var row: Row = [0; tubes.tube_count]
+  for tube, word in arguments { row[tube] = try Bubble.of(try word.to_int()) }
+  row
+}
+
 expect parse("  JOIN Ann ") == :sign_up("ann")
 expect parse("join ann 00ff") == :sign_in("ann", "00ff")
 expect parse(each("join", "join a-b", "join abcdefghijklmnopq", "join a b c")) fails :join_usage
@@ -58,3 +78,9 @@ expect parse(each("build 8 A F", "build 8 f a")) == :build(Link { height: 8, lef
 expect parse(
   "build {each("", "0 a b", "9 a b", "1 a a", "1 a g", "1 1 2", "1 ab c", "1 a b c")}"
 ) fails :gate_usage
+
+expect parse("challenge 99 0 7 7 1 2") == :challenge([99, 0, 7, 7, 1, 2])
+
+expect parse(
+  "challenge 1 2 3 4 5 {each("", "6 7", "100", "-1", "x", "99999999999999999999")}"
+) fails :row_usage

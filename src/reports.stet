@@ -1,10 +1,14 @@
 // Puts what has happened into words.
-import ./arrangements
-import ./fountain { Fountain, Progress }
+import ./arrangements { Points }
+import ./fountain { Fountain, Judgment, Progress }
 import ./pictures { gate_name }
-import ./tubes { Link }
+import ./players { Name }
+import ./tubes { Link, Row }
 
 const arrangement_count = arrangements.all_rows.size
+const max_leaders = 10
+
+fn in_points(points: Points) -> Text { points.with_noun("point", "points") }
 
 fn quality(wrong_count: Size) -> Text {
   "The fountain sorts {arrangement_count - wrong_count} of the {arrangement_count} arrangements"
@@ -17,4 +21,28 @@ pub fn look(state: Fountain) -> Text {
 pub fn built(link: Link, progress: Progress) -> Text {
   sorted_before = arrangement_count - progress.wrong_before
   "Built {gate_name(link)}. {quality(progress.wrong_after)} (it was {sorted_before})."
+}
+
+pub fn challenged(row: Row, judgment: Judgment) -> Text {
+  arrangement = arrangements.of(row)
+  verdict = match judgment.verdict {
+    :in_order => "The gates held. No points."
+    :known(finder) => "That's failure {arrangement}, which {finder} has already found. No points."
+    :found(points) => "You found failure {arrangement}, and earn {in_points(points)}!"
+    :found_again => "Failure {arrangement} is back, but you've been paid for it before. No points."
+  }
+
+  "{pictures.of_ascent(judgment.links, row)}\n{verdict}"
+}
+
+pub fn scores(state: Fountain, reader: Name?) -> Text {
+  var lines = state.leaders(max_leaders)
+    .map(((name, player)) => { "{"{player.points}".pad_start(6)}  {name}" })
+
+  if lines.is_empty() { return "Nobody has joined yet." }
+  if reader is some(name) and state.points(name) is some(points) {
+    lines.push("You have {in_points(points)}.")
+  }
+
+  lines.join("\n")
 }

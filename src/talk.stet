@@ -3,8 +3,7 @@ import error
 import net
 import server/auth_throttle
 import server/listener
-import server/rules
-import ./fountain { database }
+import ./fountain { database, save }
 import ./players { Name }
 import ./protocol { Command }
 import ./refusal { Refusal }
@@ -88,12 +87,14 @@ fn Session.run(edit self, command: Command, socket: net.Conn) -> Text {
     :sign_up(name) => @sign_up(name)
     :sign_in(name, key) => @sign_in(name, key, socket)
     :look => reports.look(database.state())
+    :scores => reports.scores(database.state(), @player)
     :build(link) => {
       builder = @name()
-      reports.built(
-        link,
-        database.change(rules.no_caller(), (state, _) => state.build(builder, link)),
-      )
+      reports.built(link, save(state => state.build(builder, link)))
+    }
+    :challenge(row) => {
+      challenger = @name()
+      reports.challenged(row, save(state => state.challenge(challenger, row)))
     }
   }
 }
@@ -102,7 +103,7 @@ fn Session.name(self) -> Name { @player else fail Refusal.not_joined }
 
 fn Session.sign_up(edit self, name: Name) -> Text {
   key = players.new_key()
-  database.change(rules.no_caller(), (state, _) => state.sign_up(name, players.hash_key(key)))
+  save(state => state.sign_up(name, players.hash_key(key)))
   @player = name
   "Welcome, {name}. To come back, keep this line: join {name} {key}"
 }
