@@ -48,6 +48,22 @@ pub Fountain is saved_state.Stored {
     })
 
     tx.guard_rule("a name stays with its first key", names_are_kept)
+
+    points_are_kept = after.players.all_changes(before.players, (_, was, now) => {
+      (was?.points else 0) <= (now?.points else 0)
+    })
+
+    tx.guard_rule("points are never taken away", points_are_kept)
+
+    only_fixes_close = after.failures.all_changes(before.failures, (_, was, now) => {
+      if now is none and was is some(failure) {
+        tubes.sorts(after.gates.links(), failure.row)
+      } else {
+        true
+      }
+    })
+
+    tx.guard_rule("a failure stays known until it's fixed", only_fixes_close)
   }
 }
 
@@ -80,13 +96,45 @@ fn Fountain.pay(edit self, name: Name, points: Points) {
 
 // ## Building
 
+// How many failures a change to the gates has fixed, and what its builder has earned by that.
+pub data Fixes { count: Size = 0, points: Points = 0 }
+
 // What a builder's move has done to the fountain.
-pub data Progress { wrong_before: Size, wrong_after: Size }
+pub data Progress { wrong_before: Size, wrong_after: Size, fixes: Fixes }
 
 pub fn Fountain.build(edit self, builder: Name, link: Link) -> Progress {
   wrong_before = @count_wrong()
   @gates.build(link, builder)
-  Progress { wrong_before, wrong_after: @count_wrong() }
+  @finish_rebuilding(builder, wrong_before)
+}
+
+pub fn Fountain.remove(edit self, builder: Name, link: Link) -> Progress {
+  wrong_before = @count_wrong()
+  @gates.remove(link, builder)
+  @finish_rebuilding(builder, wrong_before)
+}
+
+fn Fountain.finish_rebuilding(edit self, builder: Name, wrong_before: Size) -> Progress {
+  fixed = @close_fixed_failures()
+
+  // Nobody is paid twice for one failure, once for finding it and again for fixing it.
+  points = fixed.filter(failure => failure.finder != builder).sum(failure => failure.worth)
+  @pay(builder, points)
+  Progress { wrong_before, wrong_after: @count_wrong(), fixes: Fixes { count: fixed.size, points } }
+}
+
+// Call this whenever a gate has come or gone. It returns the failures that now come out in order.
+fn Fountain.close_fixed_failures(edit self) -> List<Failure> {
+  links = @gates.links()
+  var fixed = List<Failure>()
+  for (arrangement, failure) in @failures.all().to_list() {
+    if tubes.sorts(links, failure.row) {
+      @failures.remove(arrangement)
+      fixed.push(failure)
+    }
+  }
+
+  fixed
 }
 
 pub fn Fountain.count_wrong(self) -> Size { arrangements.count_wrong(@gates.links()) }

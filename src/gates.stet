@@ -58,3 +58,9 @@ pub fn Gates.build(edit self, link: Link, builder: Name?) {
   if @all.any(gate => share_a_tube(gate.link, link)) { fail Refusal.tube_taken }
   @all.push(Gate { link, builder })
 }
+
+pub fn Gates.remove(edit self, link: Link, player: Name) {
+  index = @all.find_where(gate => gate.link == link) else fail Refusal.no_such_gate
+  if @all[index].builder != player { fail Refusal.not_yours }
+  _ = @all.remove(index)
+}

@@ -19,3 +19,14 @@ test "two more gates make the starting ones sort any row" (row: tubes.Row) {
   gates.build(link(3, 2, 5), "ann")
   expect tubes.sorts(gates.links(), row)
 }
+
+test "only its builder can remove a gate, which frees its tubes" {
+  var gates = Gates {}
+  gates.build(link(2, 1, 3), "ann")
+  expect gates.remove(link(2, 1, 3), "bo") fails :not_yours
+  expect gates.remove(each(link(2, 1, 2), link(3, 1, 3)), "ann") fails :no_such_gate
+
+  gates.remove(link(2, 1, 3), "ann")
+  gates.build(link(2, 1, 2), "bo")
+  expect gates.links() == [link(2, 1, 2)]
+}

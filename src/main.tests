@@ -204,3 +204,48 @@ test "whatever fails, a find is paid once, and a payment that was confirmed is k
     expect last_line(send("again", "scores")) == "You have 2 points."
   })
 }
+
+// ## Fixing
+
+test "a gate that fixes other players' failures earns their worth, and the rest stay known" {
+  with_server(() => {
+    for name in ["ann", "bo"] { _ = join(name) }
+    for row in ["1 6 2 3 4 5", "1 6 2 3 5 4", "1 2 4 5 6 3"] { _ = challenge("bo", row) }
+    _ = challenge("ann", "1 6 2 4 3 5")
+
+    expect last_line(send("ann", "build 1 b d")) == "You fixed 3 failures, and earn 4 points."
+    expect challenge("ann", "1 6 2 3 4 5") == "The gates held. No points."
+    expect challenge("ann", "1 2 4 5 6 3").starts_with("That's failure 124563")
+    expect send("bo", "scores") == "     6  ann\n     6  bo\nYou have 6 points."
+  })
+}
+
+test "a fixed failure that comes back pays a new finder, but not its old one" {
+  with_server(() => {
+    for name in ["ann", "bo"] { _ = join(name) }
+    _ = challenge("ann", "1 6 2 3 4 5")
+    expect last_line(send("ann", "build 1 b d")) == "You fixed 1 failure, and earn 0 points."
+    expect send("bo", "remove 1 b d").starts_with("! Only its builder")
+    expect send("ann", "remove 1 b d")
+      == "Removed 1 B D. The fountain sorts 468 of the 720 arrangements (it was 576)."
+    expect challenge("ann", "1 6 2 3 4 5")
+      == "Failure 162345 is back, but you've been paid for it before. No points."
+
+    for command in ["build 1 b d", "remove 1 b d"] { _ = send("ann", command) }
+    expect challenge("bo", "1 6 2 3 4 5") == "You found failure 162345, and earn 2 points!"
+  })
+}
+
+test "a challenge that races a fix is judged wholly before it or wholly after it" {
+  with_server(() => {
+    for name in ["ann", "bo"] { _ = join(name) }
+    (built, judged) = simulate(only: [], () => {
+      tasks.all(() => send("ann", "build 1 b d"), () => send("bo", "challenge 1 6 2 3 4 5"))
+    })
+
+    came_first = judged.contains("OUT OF ORDER")
+    expect judged.contains("You found") == came_first
+    expect judged.contains("B<>D") == not came_first
+    expect built.contains("You fixed 1 failure, and earn 2 points.") == came_first
+  })
+}

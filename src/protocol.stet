@@ -10,16 +10,18 @@ pub type Command =
   | sign_in(name: Name, key: Text)
   | look
   | build(Link)
+  | remove(Link)
   | challenge(Row)
   | scores
 
 pub const help = """
   Rows of six numbers rise through tubes A to F. Each gate sends its smaller number left.
-  Earn points by finding rows that surface out of order.
+  Earn points by finding rows that surface out of order, or by fixing those of others.
     join NAME               become a player, and get a key
     join NAME KEY           come back as that player
     look                    see the gates
     build 3 A D             connect tubes A and D at height 3
+    remove 3 A D            take out a gate of your own
     challenge 6 5 4 3 2 1   release a row of your own
     scores, help, quit
   """
@@ -35,6 +37,7 @@ pub fn parse(line: [u8]) -> Command fails Refusal {
     "join" => parse_join(arguments) else fail Refusal.join_usage
     "look" => :look
     "build" => :build(parse_link(arguments) else fail Refusal.gate_usage)
+    "remove" => :remove(parse_link(arguments) else fail Refusal.gate_usage)
     "challenge" => :challenge(parse_row(arguments) else fail Refusal.row_usage)
     "scores" => :scores
     else => fail Refusal.unknown

@@ -9,6 +9,8 @@ pub table Refusal | message: Str {
   not_joined      | "You need a name for that. Try: join NAME"
   gate_usage      | "Give a height from 1 to 8 and two different tubes from A to F, as in: 3 A D"
   tube_taken      | "One of those tubes already has a gate at that height."
+  no_such_gate    | "There's no such gate. Try: look"
+  not_yours       | "Only its builder can remove that gate."
   row_usage       | "Give six numbers from 0 to 99, as in: challenge 6 5 4 3 2 1"
   too_fast        | "Not so fast. Try again in a few seconds."
 }

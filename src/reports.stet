@@ -1,6 +1,6 @@
 // Puts what has happened into words.
 import ./arrangements { Points }
-import ./fountain { Fountain, Judgment, Progress }
+import ./fountain { Fixes, Fountain, Judgment, Progress }
 import ./pictures { gate_name }
 import ./players { Name }
 import ./tubes { Link, Row }
@@ -10,6 +10,8 @@ const max_leaders = 10
 
 fn in_points(points: Points) -> Text { points.with_noun("point", "points") }
 
+fn in_failures(count: Size) -> Text { count.with_noun("failure", "failures") }
+
 fn quality(wrong_count: Size) -> Text {
   "The fountain sorts {arrangement_count - wrong_count} of the {arrangement_count} arrangements"
 }
@@ -18,9 +20,12 @@ pub fn look(state: Fountain) -> Text {
   "{pictures.of_gates(state.gates)}\n{quality(state.count_wrong())}."
 }
 
-pub fn built(link: Link, progress: Progress) -> Text {
+pub fn rebuilt(verb: Str, link: Link, progress: Progress) -> Text {
   sorted_before = arrangement_count - progress.wrong_before
-  "Built {gate_name(link)}. {quality(progress.wrong_after)} (it was {sorted_before})."
+  text = "{verb} {gate_name(link)}. {quality(progress.wrong_after)} (it was {sorted_before})."
+  Fixes { count, points } = progress.fixes
+  if count == 0 { return text }
+  "{text}\nYou fixed {in_failures(count)}, and earn {in_points(points)}."
 }
 
 pub fn challenged(row: Row, judgment: Judgment) -> Text {

@@ -90,7 +90,11 @@ fn Session.run(edit self, command: Command, socket: net.Conn) -> Text {
     :scores => reports.scores(database.state(), @player)
     :build(link) => {
       builder = @name()
-      reports.built(link, save(state => state.build(builder, link)))
+      reports.rebuilt("Built", link, save(state => state.build(builder, link)))
+    }
+    :remove(link) => {
+      builder = @name()
+      reports.rebuilt("Removed", link, save(state => state.remove(builder, link)))
     }
     :challenge(row) => {
       challenger = @name()

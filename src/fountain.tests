@@ -1,0 +1,35 @@
+// ## The rules on every change
+// These tests break each rule on purpose, which the moves never do.
+
+const wrong_row: Row = [1, 6, 2, 3, 4, 5]
+const its_fix = Link { height: 1, left: 1, right: 3 }
+
+// Returns whether the rules allow this edit of a fountain in which ann has found one failure.
+fn is_allowed(make_edit: fn(edit Fountain) fails Refusal) -> Bool {
+  var before = Fountain {}
+  before.sign_up("ann", players.hash_key("key"))
+  _ = before.challenge("ann", wrong_row)
+
+  var after = copy before, tx = saved_state.fake_tx("", Moment.epoch())
+  make_edit(edit after)
+  saved_state.run_rules(before, after, edit tx)
+  tx.broken_rule is none
+}
+
+test "a name can't get another key, or lose points" {
+  other_key = players.hash_key("other")
+  expect is_allowed(state => state.sign_up("bo", other_key))
+  expect not is_allowed(state => state.players.put("ann", Player {
+    key_hash: other_key,
+    points: 2,
+  }))
+
+  expect not is_allowed(state => {
+    _ = state.players.update("ann", ann => { ann.points -= 1 })
+  })
+}
+
+test "a failure can't be forgotten until it's fixed" {
+  expect is_allowed(state => { _ = state.build("ann", its_fix) })
+  expect not is_allowed(state => state.failures.remove(arrangements.of(wrong_row)))
+}
