@@ -170,7 +170,15 @@ pub fn Fountain.challenge(edit self, challenger: Name, row: Row) -> Judgment {
 
   links = @gates.links()
   verdict = @judge(challenger, links, row)
+  @wear_gates(row)
   Judgment { links, verdict }
+}
+
+fn Fountain.wear_gates(edit self, row: Row) {
+  worn_out = @gates.wear(row)
+
+  // A gate can do harm, so losing one can fix a failure. Nobody is paid for that.
+  if not worn_out.is_empty() { _ = @close_fixed_failures() }
 }
 
 fn Fountain.judge(edit self, challenger: Name, links: [Link], row: Row) -> Verdict {

@@ -33,3 +33,33 @@ test "a failure can't be forgotten until it's fixed" {
   expect is_allowed(state => { _ = state.build("ann", its_fix) })
   expect not is_allowed(state => state.failures.remove(arrangements.of(wrong_row)))
 }
+
+// ## Wear
+
+fn with_players() -> Fountain {
+  var state = Fountain { gates: Gates() }
+  for name in ["ann", "bo"] { state.sign_up(name, players.hash_key(name)) }
+  state
+}
+
+test "the challenge that wears a gate out is still judged with that gate" {
+  var state = with_players()
+  _ = state.build("ann", Link { height: 1, left: 0, right: 1 })
+  for _ in 0..50 {
+    expect state.challenge("bo", [2, 1, 3, 4, 5, 6]).verdict == :in_order
+  }
+
+  expect state.challenge("bo", [2, 1, 3, 4, 5, 6]).verdict == :found(1)
+}
+
+test "a failure is fixed when the gate that caused it wears out" {
+  var state = with_players()
+  _ = state.build("ann", Link { height: 2, left: 0, right: 2 })
+  _ = state.build("ann", Link { height: 1, left: 0, right: 1 })
+  expect state.challenge("bo", [3, 2, 1, 4, 5, 6]).verdict == :found(1)
+  for _ in 0..48 { _ = state.challenge("bo", [2, 1, 3, 4, 5, 6]) }
+  expect state.failures.size() == 1
+
+  _ = state.challenge("bo", [2, 1, 3, 4, 5, 6])
+  expect state.failures.size() == 0 and state.points("ann") == 0
+}

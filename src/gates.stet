@@ -2,11 +2,16 @@
 import server/store
 import ./players { Name }
 import ./refusal { Refusal }
-import ./tubes { Link }
+import ./tubes { Link, Row }
+
+pub const swaps_per_gate = 50
+
+pub type SwapsLeft = Int where 1 <= it <= swaps_per_gate
 
 pub data Gate {
   link: Link,
   builder: Name?,  // This is none for the gates that the fountain starts with.
+  swaps_left: SwapsLeft = swaps_per_gate,
 }
 
 pub type Gates { pub readonly all: List<Gate> = [] }
@@ -26,10 +31,12 @@ fn share_a_tube(a: Link, b: Link) -> Bool {
   a.height == b.height and (a.touches(b.left) or a.touches(b.right))
 }
 
+pub fn Gates.new() -> Gates { Gates {} }
+
 // A new fountain has ten of the twelve gates that would sort every row, so that builders and
 // challengers both have something to do from the start.
 pub fn starting_gates() -> Gates {
-  var gates = Gates {}
+  var gates = Gates()
   for (height, left, right) in [
     (1, 0, 5),
     (1, 2, 4),
@@ -63,4 +70,27 @@ pub fn Gates.remove(edit self, link: Link, player: Name) {
   index = @all.find_where(gate => gate.link == link) else fail Refusal.no_such_gate
   if @all[index].builder != player { fail Refusal.not_yours }
   _ = @all.remove(index)
+}
+
+// Returns the gate as a row leaves it, or none if that has worn it out.
+fn Gate.after_row(self, has_swapped: Bool) -> Gate? {
+  // A gate wears by one for each swap, and never otherwise.
+  claim (result?.swaps_left else 0) == @swaps_left - (if has_swapped { 1 } else { 0 })
+  claim if result is some(gate) { gate.link == @link and gate.builder == @builder }
+
+  if not has_swapped { return self }
+  Gate { ..self, swaps_left: try SwapsLeft.of(@swaps_left - 1) }
+}
+
+// Wears the gates that this row swaps at, and returns those that are gone. A gate finishes its
+// last swap, so the row rises just as it would through new gates.
+pub fn Gates.wear(edit self, row: Row) -> List<Link> {
+  claim @all == (old @all).filter_map(
+    gate => gate.after_row(tubes.swaps(gate.link, (old self).links(), row))
+  )
+
+  links = @links()
+  @all = @all.filter_map(gate => gate.after_row(tubes.swaps(gate.link, links, row)))
+  remaining = @links()
+  links.filter(link => not remaining.has(link))
 }

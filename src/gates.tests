@@ -30,3 +30,15 @@ test "only its builder can remove a gate, which frees its tubes" {
   gates.build(link(2, 1, 2), "bo")
   expect gates.links() == [link(2, 1, 2)]
 }
+
+test "a gate wears only when it swaps, and is gone after its fiftieth swap" {
+  var gates = Gates {}
+  for each_link in [link(1, 0, 1), link(2, 0, 1)] { gates.build(each_link, "ann") }
+  for _ in 0..49 {
+    expect gates.wear([2, 1, 3, 4, 5, 6]) == [] and gates.wear([1, 1, 3, 4, 5, 6]) == []
+  }
+
+  expect gates.all.map(gate => gate.swaps_left) == [1, 50]
+  expect gates.wear([2, 1, 3, 4, 5, 6]) == [link(1, 0, 1)]
+  expect gates.all == [Gate { link: link(2, 0, 1), builder: "ann", swaps_left: 50 }]
+}

@@ -122,17 +122,17 @@ test "a gate that one player builds is there for everyone, but a visitor can onl
             8   |   |   |   |   |   |
             7   |   |   |   |   |   |
             6   |   |   |   |   |   |
-            5   |   o===o   |   |   |   5 B C
-                |   |   |   o===o   |   5 D E
-            4   o===o   |   |   |   |   4 A B
-                |   |   o===o   |   |   4 C D
-                |   |   |   |   o===o   4 E F
-            3   o===========o   |   |   3 A D
-            2   |   o===o   |   |   |   2 B C
-                |   |   |   o===o   |   2 D E
-            1   o===================o   1 A F
-                |   o=======o   |   |   1 B D  by ann
-                |   |   o=======o   |   1 C E
+            5   |   o===o   |   |   |   5 B C  50 left
+                |   |   |   o===o   |   5 D E  50 left
+            4   o===o   |   |   |   |   4 A B  50 left
+                |   |   o===o   |   |   4 C D  50 left
+                |   |   |   |   o===o   4 E F  50 left
+            3   o===========o   |   |   3 A D  50 left
+            2   |   o===o   |   |   |   2 B C  50 left
+                |   |   |   o===o   |   2 D E  50 left
+            1   o===================o   1 A F  50 left
+                |   o=======o   |   |   1 B D  50 left  by ann
+                |   |   o=======o   |   1 C E  50 left
       The fountain sorts 576 of the 720 arrangements.
       """
   })

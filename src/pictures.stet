@@ -43,7 +43,7 @@ fn gate_cell(gate: Gate, tube: Tube) -> Text {
 
 fn gate_remark(gate: Gate) -> Text {
   owner = if gate.builder is some(name) { "  by {name}" } else { "" }
-  "{gate_name(gate.link)}{owner}"
+  "{gate_name(gate.link)}  {"{gate.swaps_left}".pad_start(2)} left{owner}"
 }
 
 // Draws a row as it leaves each height that has gates. The numbers that have just been swapped are
