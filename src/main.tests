@@ -249,3 +249,27 @@ test "a challenge that races a fix is judged wholly before it or wholly after it
     expect built.contains("You fixed 1 failure, and earn 2 points.") == came_first
   })
 }
+
+// ## Replays
+
+test "a failure is listed and replayed as it happened, until it's fixed" {
+  with_server(() => {
+    _ = join("ann")
+    expect send("ann", "failures") == "No failure is known. Can you find one?"
+    picture = send("ann", "challenge 10 60 20 30 40 50").cut_last('\n').0
+    expect send("ann", "failures") == """
+      162345  10 60 20 30 40 50 -> 10 20 30 40 60 50  found by ann, worth 2
+      1 failure to fix.
+      """
+    original = "Failure 162345, as ann released it:\n{picture}"
+    expect send("ann", "replay 162345") == original
+
+    _ = send("ann", "build 8 a b")
+    (then, now) = send("ann", "replay 162345").cut_text("\nWith the gates as they are now:\n")
+    expect then == original
+    expect (now else "").contains("      8  10  20  30  40  60  50\n")
+
+    _ = send("ann", "build 8 e f")
+    expect send("ann", "replay 162345").starts_with("! There's no such failure")
+  })
+}

@@ -1,4 +1,5 @@
 // Turns a player's line into a command. Case doesn't matter.
+import ./arrangements { Arrangement }
 import ./players { Name }
 import ./refusal { Refusal }
 import ./tubes { Bubble, Height, Link, Row, Tube }
@@ -12,6 +13,8 @@ pub type Command =
   | build(Link)
   | remove(Link)
   | challenge(Row)
+  | failures
+  | replay(Arrangement)
   | scores
 
 pub const help = """
@@ -23,6 +26,8 @@ pub const help = """
     build 3 A D             connect tubes A and D at height 3
     remove 3 A D            take out a gate of your own
     challenge 6 5 4 3 2 1   release a row of your own
+    failures                list the rows that are waiting for a fix
+    replay 213456           see that failure rise, height by height
     scores, help, quit
   """
 
@@ -39,6 +44,8 @@ pub fn parse(line: [u8]) -> Command fails Refusal {
     "build" => :build(parse_link(arguments) else fail Refusal.gate_usage)
     "remove" => :remove(parse_link(arguments) else fail Refusal.gate_usage)
     "challenge" => :challenge(parse_row(arguments) else fail Refusal.row_usage)
+    "failures" => :failures
+    "replay" => :replay(parse_arrangement(arguments) else fail Refusal.replay_usage)
     "scores" => :scores
     else => fail Refusal.unknown
   }
@@ -72,6 +79,11 @@ fn parse_row(arguments: [Str]) -> Row? {
   row
 }
 
+fn parse_arrangement(arguments: [Str]) -> Arrangement? {
+  [digits] = arguments else return none
+  Arrangement(try digits.to_int())
+}
+
 expect parse("  JOIN Ann ") == :sign_up("ann")
 expect parse("join ann 00ff") == :sign_in("ann", "00ff")
 expect parse(each("join", "join a-b", "join abcdefghijklmnopq", "join a b c")) fails :join_usage
@@ -87,3 +99,6 @@ expect parse("challenge 99 0 7 7 1 2") == :challenge([99, 0, 7, 7, 1, 2])
 expect parse(
   "challenge 1 2 3 4 5 {each("", "6 7", "100", "-1", "x", "99999999999999999999")}"
 ) fails :row_usage
+
+expect parse("replay 213456") == :replay(Arrangement(213456))
+expect parse(each("replay", "replay x", "replay 2 1 3 4 5 6")) fails :replay_usage

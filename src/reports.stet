@@ -1,8 +1,9 @@
 // Puts what has happened into words.
-import ./arrangements { Points }
+import ./arrangements { Arrangement, Points }
 import ./fountain { Fixes, Fountain, Judgment, Progress }
 import ./pictures { gate_name }
 import ./players { Name }
+import ./refusal { Refusal }
 import ./tubes { Link, Row }
 
 const arrangement_count = arrangements.all_rows.size
@@ -11,6 +12,8 @@ const max_leaders = 10
 fn in_points(points: Points) -> Text { points.with_noun("point", "points") }
 
 fn in_failures(count: Size) -> Text { count.with_noun("failure", "failures") }
+
+fn numbers(row: Row) -> Text { row.map(number => "{number}").join(" ") }
 
 fn quality(wrong_count: Size) -> Text {
   "The fountain sorts {arrangement_count - wrong_count} of the {arrangement_count} arrangements"
@@ -38,6 +41,26 @@ pub fn challenged(row: Row, judgment: Judgment) -> Text {
   }
 
   "{pictures.of_ascent(judgment.links, row)}\n{verdict}"
+}
+
+pub fn failures(state: Fountain) -> Text {
+  if state.failures.size() == 0 { return "No failure is known. Can you find one?" }
+  links = state.gates.links()
+  lines = state.failures.all().to_list().map(((arrangement, failure)) => {
+    course = "{numbers(failure.row)} -> {numbers(tubes.rise(links, failure.row))}"
+    "{arrangement}  {course}  found by {failure.finder}, worth {failure.worth}"
+  })
+
+  "{lines.join("\n")}\n{in_failures(lines.size)} to fix."
+}
+
+// Shows a failure as it happened, and again as it would go now if the gates have changed since.
+pub fn replay(state: Fountain, arrangement: Arrangement) -> Text {
+  failure = state.failures.get(arrangement) else fail Refusal.no_such_failure
+  original = pictures.of_ascent(failure.links, failure.row)
+  current = pictures.of_ascent(state.gates.links(), failure.row)
+  text = "Failure {arrangement}, as {failure.finder} released it:\n{original}"
+  if current == original { text } else { "{text}\nWith the gates as they are now:\n{current}" }
 }
 
 pub fn scores(state: Fountain, reader: Name?) -> Text {

@@ -87,6 +87,8 @@ fn Session.run(edit self, command: Command, socket: net.Conn) -> Text {
     :sign_up(name) => @sign_up(name)
     :sign_in(name, key) => @sign_in(name, key, socket)
     :look => reports.look(database.state())
+    :failures => reports.failures(database.state())
+    :replay(arrangement) => reports.replay(database.state(), arrangement)
     :scores => reports.scores(database.state(), @player)
     :build(link) => {
       builder = @name()
