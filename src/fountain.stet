@@ -29,6 +29,9 @@ pub type Fountain {
 
   // What each player has been paid for finding each arrangement.
   payments: store.Table<(Name, Arrangement), Points> = store.Table(),
+
+  last_returned: Arrangement = Arrangement(0),
+  is_failures_turn: Bool = true,
 }
 
 pub Fountain is store.Tables
@@ -194,4 +197,27 @@ fn Fountain.judge(edit self, challenger: Name, links: [Link], row: Row) -> Verdi
   @payments.insert((challenger, arrangement), worth)
   @pay(challenger, worth)
   :found(worth)
+}
+
+// ## The fountain's own rows
+
+// Releases a known failure at every other beat, and `fresh` at the rest. Neither earns points, and
+// a fresh row that fails is left for a challenger to find.
+pub fn Fountain.beat(edit self, fresh: Row) {
+  if @is_failures_turn and @next_to_return() is some((arrangement, failure)) {
+    @last_returned = arrangement
+    @is_failures_turn = false
+    @wear_gates(failure.row)
+  } else {
+    @is_failures_turn = true
+    @wear_gates(fresh)
+  }
+}
+
+// The failures go round in the order of their numbers, so new ones can't keep an old one waiting
+// for more than a lap.
+fn Fountain.next_to_return(self) -> (Arrangement, Failure)? {
+  var later = @failures.all().after(@last_returned), from_start = @failures.all()
+  row = try (later.next() else from_start.next())
+  (row.key(), row.value())
 }

@@ -63,3 +63,31 @@ test "a failure is fixed when the gate that caused it wears out" {
   _ = state.challenge("bo", [2, 1, 3, 4, 5, 6])
   expect state.failures.size() == 0 and state.points("ann") == 0
 }
+
+// ## Returns
+
+// Runs one beat, and returns the failure that it released, if any.
+fn Fountain.returned_at_beat(edit self) -> Arrangement? {
+  @beat([1, 2, 3, 4, 5, 6])
+  if @is_failures_turn { none } else { @last_returned }
+}
+
+test "failures take turns at every other beat, until they're fixed" {
+  var state = with_players()
+  expect state.returned_at_beat() is none
+  _ = state.challenge("bo", [2, 1, 3, 4, 5, 6])
+  _ = state.challenge("bo", [1, 2, 3, 4, 6, 5])
+  for _ in 0..3 {
+    for expected in [Arrangement(123465), Arrangement(213456)] {
+      expect state.returned_at_beat() == expected and state.returned_at_beat() is none
+    }
+  }
+
+  _ = state.build("ann", Link { height: 1, left: 4, right: 5 })
+  for _ in 0..3 {
+    expect state.returned_at_beat() == Arrangement(213456) and state.returned_at_beat() is none
+  }
+
+  _ = state.build("ann", Link { height: 1, left: 0, right: 1 })
+  for _ in 0..3 { expect state.returned_at_beat() is none }
+}

@@ -1,4 +1,4 @@
-// fountain --listen HOST:PORT [--data DIR]
+// fountain --listen HOST:PORT [--data DIR] [--beat TIME]
 //
 // The Bubbling Number Fountain, a shared sorting game that's played over TCP, a line at a time.
 import cli
@@ -8,14 +8,18 @@ import tasks
 import server/listener
 import server/saved_state
 import ./fountain { database }
+import ./pump { Crowd, Headcount }
 import ./talk
+
+type Beat = Duration where it >= 10ms, "has to be at least 10ms"
 
 data Options is cli.Cli {
   listen: net.Address,  // where players connect
   data: cli.File?,      // the folder that holds the fountain (data by default)
+  beat: Beat = 5s,      // how often the fountain releases a row of its own
 }
 
-fn serve(address: net.Address) {
+fn serve(address: net.Address, beat: Beat) {
   has_listened = listener.serve(
     address.host,
     address.port,
@@ -23,6 +27,7 @@ fn serve(address: net.Address) {
     port => Console.line("listening on {address.line_with_port(port)}"),
     connection => talk.handle_connection(edit connection),
     talk.send_goodbye,
+    background: () => pump.run(beat),
   )
   if not has_listened { tasks.quit(1) }
 }
@@ -31,7 +36,7 @@ fn main() {
   system.private_file_modes()
   options = cli.read<Options>("fountain")
   folder: Path = options.data?.path() else "data"
-  with saved_state.Store = database.open_in(folder, saved_state.Options {}) {
-    database.upkeep().run(() => serve(options.listen))
+  with saved_state.Store = database.open_in(folder, saved_state.Options {}), Crowd = Headcount() {
+    database.upkeep().run(() => serve(options.listen, options.beat))
   }
 }

@@ -1,12 +1,17 @@
 // These tests run the real main on a simulated network, disk and clock.
 import tasks
-import server/scenarios { checkpoint, power_loss, send_sigterm, set_disk_fault, start, write_bytes }
+import server/scenarios {
+  checkpoint, close, wait, power_loss, send_sigterm, set_disk_fault, start, write_bytes,
+}
 
 with scenarios
 
-fn with_server(scenario: fn()) {
-  scenarios.run(main, settings: ["--listen", "127.0.0.1:8090"], scenario)
+fn with_beat(beat: Str, scenario: fn()) {
+  scenarios.run(main, settings: ["--listen", "127.0.0.1:8090", "--beat", beat], scenario)
 }
+
+// The beat is so slow that the fountain's random rows don't disturb the test.
+fn with_server(scenario: fn()) { with_beat("100h", scenario) }
 
 // Sends text on the named connection, which stays open, and returns the lines that arrive.
 fn exchange(connection: Str, text: Str) -> List<Text> {
@@ -271,5 +276,28 @@ test "a failure is listed and replayed as it happened, until it's fixed" {
 
     _ = send("ann", "build 8 e f")
     expect send("ann", "replay 162345").starts_with("! There's no such failure")
+  })
+}
+
+// ## The fountain's own rows
+
+// The swaps that the gates have left between them.
+fn total_swaps_left(picture: Str) -> Int {
+  picture.lines().filter(line => line.contains(" left")).sum(line => {
+    line.cut_text(" left").0.words().last()?.to_int() else panic("no count in {line}")
+  })
+}
+
+test "the fountain runs while someone is connected, and rests when everyone has gone" {
+  with_beat("10s", () => {
+    connect("ann")
+    wait(55s)
+    worn = total_swaps_left(send("ann", "look"))
+    expect worn < 500
+    if each(true, false) { close("ann") } else { _ = send("ann", "quit") }
+
+    wait(5m)
+    connect("bo")
+    expect total_swaps_left(send("bo", "look")) == worn
   })
 }

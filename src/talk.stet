@@ -6,6 +6,7 @@ import server/listener
 import ./fountain { database, save }
 import ./players { Name }
 import ./protocol { Command }
+import ./pump { Crowd }
 import ./refusal { Refusal }
 import ./reports
 
@@ -26,6 +27,7 @@ pub const options: listener.Options = listener.Options {
 type Session { player: Name? = none, has_sent_command: Bool = false, is_over: Bool = false }
 
 pub fn handle_connection(edit connection: listener.Connection) {
+  _visit = Crowd.arrive()
   var session = Session {}
   connection.send("{welcome}\n")
   while not session.is_over {

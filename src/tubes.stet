@@ -2,10 +2,11 @@
 
 pub const tube_count = 6
 pub const top_height = 8
+pub const max_bubble = 99
 
 pub type Tube = Int where 0 <= it < tube_count     // Counted from the left.
 pub type Height = Int where 1 <= it <= top_height  // Counted from the bottom.
-pub type Bubble = Int where 0 <= it <= 99
+pub type Bubble = Int where 0 <= it <= max_bubble
 pub type Row = [Bubble; tube_count]
 
 // The two tubes that a gate connects, and how high up it is.

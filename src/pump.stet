@@ -1,0 +1,37 @@
+// Releases the fountain's own rows, one at each beat. It rests while nobody is connected, so that
+// the gates don't wear away overnight.
+import tasks
+import ./fountain { save }
+import ./tubes { Row }
+
+pub shared port Crowd = Headcount { arrive, leave, is_empty }
+
+pub type Headcount { visitors: Int = 0 }
+
+// However a connection ends, its Visit is dropped, and that runs the cleanup.
+pub unique type Visit {} cleanup Crowd.leave()
+
+pub fn Headcount.new() -> Headcount { Headcount {} }
+
+pub fn Headcount.arrive(edit self) -> Visit {
+  @visitors += 1
+  Visit {}
+}
+
+pub fn Headcount.leave(edit self) { @visitors -= 1 }
+
+pub fn Headcount.is_empty(self) -> Bool { @visitors == 0 }
+
+pub fn run(beat: Duration) {
+  while tasks.sleep(beat) is :woke {
+    if Crowd.is_empty() { continue }
+    fresh = random_row()
+    save(state => state.beat(fresh)) catch e { Log.line("can't save a beat: {e}") }
+  }
+}
+
+fn random_row() -> Row {
+  var row: Row = [0; tubes.tube_count]
+  for edit bubble in row { bubble = Random.below(tubes.max_bubble + 1) }
+  row
+}
