@@ -4,7 +4,7 @@ import server/rules
 import server/saved_state
 import server/store
 import ./arrangements { Arrangement, Points }
-import ./gates { Gates }
+import ./gates { Gates, Source }
 import ./players { KeyHash, Name, Player }
 import ./refusal { Refusal }
 import ./tubes { Link, Row }
@@ -173,12 +173,12 @@ pub fn Fountain.challenge(edit self, challenger: Name, row: Row) -> Judgment {
 
   links = @gates.links()
   verdict = @judge(challenger, links, row)
-  @wear_gates(row)
+  @wear_gates(row, :chosen)
   Judgment { links, verdict }
 }
 
-fn Fountain.wear_gates(edit self, row: Row) {
-  worn_out = @gates.wear(row)
+fn Fountain.wear_gates(edit self, row: Row, source: Source) {
+  worn_out = @gates.wear(row, source)
 
   // A gate can do harm, so losing one can fix a failure. Nobody is paid for that.
   if not worn_out.is_empty() { _ = @close_fixed_failures() }
@@ -207,10 +207,10 @@ pub fn Fountain.beat(edit self, fresh: Row) {
   if @is_failures_turn and @next_to_return() is some((arrangement, failure)) {
     @last_returned = arrangement
     @is_failures_turn = false
-    @wear_gates(failure.row)
+    @wear_gates(failure.row, :chosen)
   } else {
     @is_failures_turn = true
-    @wear_gates(fresh)
+    @wear_gates(fresh, :fresh)
   }
 }
 

@@ -5,6 +5,7 @@ import ./refusal { Refusal }
 import ./tubes { Link, Row }
 
 pub const swaps_per_gate = 50
+pub const rows_until_idle = 20
 
 pub type SwapsLeft = Int where 1 <= it <= swaps_per_gate
 
@@ -12,7 +13,14 @@ pub data Gate {
   link: Link,
   builder: Name?,  // This is none for the gates that the fountain starts with.
   swaps_left: SwapsLeft = swaps_per_gate,
+  rows_since_swap: Int = 0,  // Only the fountain's fresh rows are counted.
 }
+
+pub fn Gate.is_idle(self) -> Bool { @rows_since_swap >= rows_until_idle }
+
+// Players choose the rows of challenges, and so those of failures too. If those counted toward
+// idleness, anyone could make a good gate look idle and then remove it.
+pub type Source = fresh | chosen
 
 pub type Gates { pub readonly all: List<Gate> = [] }
   // No tube belongs to two gates at the same height.
@@ -67,30 +75,41 @@ pub fn Gates.build(edit self, link: Link, builder: Name?) {
 }
 
 pub fn Gates.remove(edit self, link: Link, player: Name) {
+  // Nobody else can take a builder's gate out unless it's idle, and no other gate goes with it.
+  claim succeeds
+    == (old @all).any(gate => gate.link == link and (gate.builder == player or gate.is_idle()))
+  claim every gate in old @all { @all.has(gate) == (fails or gate.link != link) }
+
   index = @all.find_where(gate => gate.link == link) else fail Refusal.no_such_gate
-  if @all[index].builder != player { fail Refusal.not_yours }
+  if @all[index].builder != player and not @all[index].is_idle() { fail Refusal.not_yours }
   _ = @all.remove(index)
 }
 
 // Returns the gate as a row leaves it, or none if that has worn it out.
-fn Gate.after_row(self, has_swapped: Bool) -> Gate? {
+fn Gate.after_row(self, has_swapped: Bool, source: Source) -> Gate? {
   // A gate wears by one for each swap, and never otherwise.
   claim (result?.swaps_left else 0) == @swaps_left - (if has_swapped { 1 } else { 0 })
   claim if result is some(gate) { gate.link == @link and gate.builder == @builder }
 
-  if not has_swapped { return self }
-  Gate { ..self, swaps_left: try SwapsLeft.of(@swaps_left - 1) }
+  if has_swapped {
+    return Gate { ..self, swaps_left: try SwapsLeft.of(@swaps_left - 1), rows_since_swap: 0 }
+  }
+
+  match source {
+    :fresh => Gate { ..self, rows_since_swap: @rows_since_swap + 1 }
+    :chosen => self
+  }
 }
 
 // Wears the gates that this row swaps at, and returns those that are gone. A gate finishes its
 // last swap, so the row rises just as it would through new gates.
-pub fn Gates.wear(edit self, row: Row) -> List<Link> {
+pub fn Gates.wear(edit self, row: Row, source: Source) -> List<Link> {
   claim @all == (old @all).filter_map(
-    gate => gate.after_row(tubes.swaps(gate.link, (old self).links(), row))
+    gate => gate.after_row(tubes.swaps(gate.link, (old self).links(), row), source)
   )
 
   links = @links()
-  @all = @all.filter_map(gate => gate.after_row(tubes.swaps(gate.link, links, row)))
+  @all = @all.filter_map(gate => gate.after_row(tubes.swaps(gate.link, links, row), source))
   remaining = @links()
   links.filter(link => not remaining.has(link))
 }

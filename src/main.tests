@@ -301,3 +301,15 @@ test "the fountain runs while someone is connected, and rests when everyone has 
     expect total_swaps_left(send("bo", "look")) == worn
   })
 }
+
+test "a gate that never swaps is highlighted, and then anyone can clear it away" {
+  with_beat("10s", () => {
+    for name in ["ann", "bo"] { _ = join(name) }
+    for height in [7, 8] { _ = send("ann", "build {height} a b") }
+    expect not send("bo", "look").contains("IDLE")
+
+    wait(205s)
+    expect send("bo", "look").contains("8 A B  50 left  by ann  << IDLE\n")
+    expect send("bo", "remove 8 a b").starts_with("Removed 8 A B.")
+  })
+}

@@ -24,7 +24,7 @@ pub const help = """
     join NAME KEY           come back as that player
     look                    see the gates
     build 3 A D             connect tubes A and D at height 3
-    remove 3 A D            take out a gate of your own
+    remove 3 A D            take out a gate of your own, or an idle one
     challenge 6 5 4 3 2 1   release a row of your own
     failures                list the rows that are waiting for a fix
     replay 213456           see that failure rise, height by height

@@ -10,7 +10,7 @@ pub table Refusal | message: Str {
   gate_usage      | "Give a height from 1 to 8 and two different tubes from A to F, as in: 3 A D"
   tube_taken      | "One of those tubes already has a gate at that height."
   no_such_gate    | "There's no such gate. Try: look"
-  not_yours       | "Only its builder can remove that gate."
+  not_yours       | "Only its builder can remove that gate, unless it goes idle."
   row_usage       | "Give six numbers from 0 to 99, as in: challenge 6 5 4 3 2 1"
   replay_usage    | "Give a failure's number, as in: replay 213456"
   no_such_failure | "There's no such failure, or it has been fixed. Try: failures"
