@@ -5,6 +5,7 @@ import server/saved_state
 import server/store
 import ./arrangements { Arrangement, Points }
 import ./gates { Gates, Source }
+import ./news { News }
 import ./players { KeyHash, Name, Player }
 import ./refusal { Refusal }
 import ./tubes { Link, Row }
@@ -32,6 +33,7 @@ pub type Fountain {
 
   last_returned: Arrangement = Arrangement(0),
   is_failures_turn: Bool = true,
+  pub readonly news: News = News(),
 }
 
 pub Fountain is store.Tables
@@ -76,6 +78,7 @@ pub fn Fountain.sign_up(edit self, name: Name, key_hash: KeyHash) {
   if @players.has(name) { fail Refusal.name_taken }
   if @players.size() >= max_players { fail Refusal.no_more_names }
   @players.insert(name, Player { key_hash })
+  @news.tell(:joined(name))
 }
 
 pub fn Fountain.recognizes(self, name: Name, key: Str) -> Bool {
@@ -108,13 +111,17 @@ pub data Progress { wrong_before: Size, wrong_after: Size, fixes: Fixes }
 pub fn Fountain.build(edit self, builder: Name, link: Link) -> Progress {
   wrong_before = @count_wrong()
   @gates.build(link, builder)
-  @finish_rebuilding(builder, wrong_before)
+  progress = @finish_rebuilding(builder, wrong_before)
+  @news.tell(:built(builder, link, progress.fixes))
+  progress
 }
 
 pub fn Fountain.remove(edit self, builder: Name, link: Link) -> Progress {
   wrong_before = @count_wrong()
   @gates.remove(link, builder)
-  @finish_rebuilding(builder, wrong_before)
+  progress = @finish_rebuilding(builder, wrong_before)
+  @news.tell(:removed(builder, link, progress.fixes))
+  progress
 }
 
 fn Fountain.finish_rebuilding(edit self, builder: Name, wrong_before: Size) -> Progress {
@@ -172,16 +179,25 @@ pub fn Fountain.challenge(edit self, challenger: Name, row: Row) -> Judgment {
   claim if held or was_known { identical(@players, old @players) }
 
   links = @gates.links()
-  verdict = @judge(challenger, links, row)
+  judgment = Judgment { links, verdict: @judge(challenger, links, row) }
+  @news.tell(:challenged(challenger, row, judgment))
   @wear_gates(row, :chosen)
-  Judgment { links, verdict }
+  judgment
 }
 
 fn Fountain.wear_gates(edit self, row: Row, source: Source) {
+  already_idle = @gates.idle_links()
   worn_out = @gates.wear(row, source)
+  for link in @gates.idle_links() {
+    if not already_idle.has(link) { @news.tell(:went_idle(link)) }
+  }
+
+  if worn_out.is_empty() { return }
+  for link in worn_out { @news.tell(:wore_out(link)) }
 
   // A gate can do harm, so losing one can fix a failure. Nobody is paid for that.
-  if not worn_out.is_empty() { _ = @close_fixed_failures() }
+  fixed = @close_fixed_failures()
+  if not fixed.is_empty() { @news.tell(:fixed_by_wear(fixed.size)) }
 }
 
 fn Fountain.judge(edit self, challenger: Name, links: [Link], row: Row) -> Verdict {
@@ -207,9 +223,11 @@ pub fn Fountain.beat(edit self, fresh: Row) {
   if @is_failures_turn and @next_to_return() is some((arrangement, failure)) {
     @last_returned = arrangement
     @is_failures_turn = false
+    @news.tell(:returned(failure.row, @gates.links()))
     @wear_gates(failure.row, :chosen)
   } else {
     @is_failures_turn = true
+    @news.tell(:rose(fresh, @gates.links()))
     @wear_gates(fresh, :fresh)
   }
 }

@@ -62,14 +62,17 @@ test "a failure is fixed when the gate that caused it wears out" {
 
   _ = state.challenge("bo", [2, 1, 3, 4, 5, 6])
   expect state.failures.size() == 0 and state.points("ann") == 0
+  expect state.news.since(state.news.count - 2)
+    == [:wore_out(Link { height: 1, left: 0, right: 1 }), :fixed_by_wear(1)]
 }
 
 // ## Returns
 
 // Runs one beat, and returns the failure that it released, if any.
 fn Fountain.returned_at_beat(edit self) -> Arrangement? {
+  seen = @news.count
   @beat([1, 2, 3, 4, 5, 6])
-  if @is_failures_turn { none } else { @last_returned }
+  if @news.since(seen)[0] is :returned(row, _) { arrangements.of(row) } else { none }
 }
 
 test "failures take turns at every other beat, until they're fixed" {

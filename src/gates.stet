@@ -65,6 +65,10 @@ pub fn starting_gates() -> Gates {
 
 pub fn Gates.links(self) -> List<Link> { @all.map(gate => gate.link) }
 
+pub fn Gates.idle_links(self) -> List<Link> {
+  @all.filter(gate => gate.is_idle()).map(gate => gate.link)
+}
+
 pub fn Gates.build(edit self, link: Link, builder: Name?) {
   // A gate can be built exactly when both of its tubes are free at that height.
   claim fails == (old @all).any(gate => share_a_tube(gate.link, link))

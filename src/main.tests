@@ -18,10 +18,14 @@ fn exchange(connection: Str, text: Str) -> List<Text> {
   write_bytes(connection, text, 1s).bytes().utf8_lossy().lines().map(line => "{line}")
 }
 
-fn connect(connection: Str) { _ = exchange(connection, "") }
+fn connect(connection: Str) { _ = listen(connection) }
 
-// Sends a command, and returns its reply.
-fn send(connection: Str, command: Str) -> Text { exchange(connection, "{command}\n").join("\n") }
+fn listen(connection: Str) -> List<Text> { exchange(connection, "") }
+
+// Sends a command, and returns its reply without any news.
+fn send(connection: Str, command: Str) -> Text {
+  exchange(connection, "{command}\n").filter(line => not line.starts_with("*")).join("\n")
+}
 
 // Signs up on a connection of the same name, and returns the line that signs in again.
 fn join(name: Str) -> Text {
@@ -309,7 +313,73 @@ test "a gate that never swaps is highlighted, and then anyone can clear it away"
     expect not send("bo", "look").contains("IDLE")
 
     wait(205s)
+    expect listen("ann").count(line => line == "* Gate 8 A B is idle, so anyone may remove it.")
+      == 1
     expect send("bo", "look").contains("8 A B  50 left  by ann  << IDLE\n")
     expect send("bo", "remove 8 a b").starts_with("Removed 8 A B.")
+  })
+}
+
+// ## News
+
+test "everyone else hears of finds and changes to the gates, in order" {
+  with_server(() => {
+    connect("visitor")
+    for name in ["ann", "bo"] { _ = join(name) }
+    for row in ["1 6 2 3 4 5", "1 6 2 3 4 5", "6 5 4 3 2 1"] { _ = challenge("bo", row) }
+    for command in ["build 1 b d", "build 1 b d", "remove 1 b d"] { _ = send("ann", command) }
+
+    by_ann: List<Text> = [
+      "* ann built 1 B D, and fixed 1 failure for 2 points.",
+      "* ann removed 1 B D.",
+    ]
+    expect listen("bo") == by_ann
+    expect listen("ann") == []
+    expect listen("visitor")
+      == ["* ann joined.", "* bo joined.", "* bo found failure 162345 for 2 points."] + by_ann
+  })
+}
+
+test "a watcher sees every row, with each failure replayed when it's found and when it returns" {
+  with_beat("1m", () => {
+    _ = join("ann")
+    connect("bo")
+    _ = send("bo", "watch")
+    _ = challenge("ann", "6 5 4 3 2 1")
+    expect listen("bo") == ["* ann releases 6 5 4 3 2 1 -> 1 2 3 4 5 6  in order"]
+
+    picture = send("ann", "challenge 1 6 2 3 4 5").cut_last('\n').0.lines().map(line => "* {line}")
+    expect listen("bo").join("\n")
+      == "* ann found failure 162345 for 2 points.\n{picture.join("\n")}"
+    for _ in 0..2 {
+      wait(1m)
+      expect listen("bo").join("\n") == "* Failure 162345 returns:\n{picture.join("\n")}"
+      wait(1m)
+      expect listen("bo") is [line] and line.starts_with("* A row rises: ")
+    }
+
+    _ = send("bo", "unwatch")
+    wait(2m)
+    expect listen("bo") == [] and listen("ann") == []
+  })
+}
+
+test "news doesn't spoil a line that's half typed" {
+  with_server(() => {
+    connect("bo")
+    expect exchange("bo", "fail") == []
+    _ = join("ann")
+    expect listen("bo") == ["* ann joined."]
+    expect exchange("bo", "ures\n") == ["No failure is known. Can you find one?"]
+  })
+}
+
+test "a silent visitor is sent home after half an hour, but a watcher may stay" {
+  with_server(() => {
+    for name in ["visitor", "watcher"] { connect(name) }
+    _ = send("watcher", "watch")
+    wait(31m)
+    expect listen("visitor") == ["! You've been silent for a long time. Goodbye."]
+    expect send("watcher", "scores") == "Nobody has joined yet."
   })
 }

@@ -51,8 +51,10 @@ fn gate_remark(gate: Gate) -> Text {
 // in brackets.
 pub fn of_ascent(links: [Link], released: Row) -> Text {
   surfaced = tubes.rise(links, released)
-  ending = if tubes.is_in_order(surfaced) { "in order" } else { "OUT OF ORDER" }
-  var lines: List<Text> = [heading(), line("surface", tube => bubble(surfaced[tube]), ending)]
+  var lines: List<Text> = [
+    heading(),
+    line("surface", tube => bubble(surfaced[tube]), ending(surfaced)),
+  ]
   for height in reverse 1..=tubes.top_height {
     here = links.filter(link => link.height == height).sorted_by(link => link.left)
     if here.is_empty() { continue }
@@ -70,6 +72,10 @@ pub fn of_ascent(links: [Link], released: Row) -> Text {
 
   lines.push(line("release", tube => bubble(released[tube])))
   lines.join("\n")
+}
+
+pub fn ending(surfaced: Row) -> Str {
+  if tubes.is_in_order(surfaced) { "in order" } else { "OUT OF ORDER" }
 }
 
 fn bubble(number: tubes.Bubble, is_marked: Bool = false) -> Text {

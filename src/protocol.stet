@@ -16,6 +16,8 @@ pub type Command =
   | failures
   | replay(Arrangement)
   | scores
+  | watch
+  | unwatch
 
 pub const help = """
   Rows of six numbers rise through tubes A to F. Each gate sends its smaller number left.
@@ -28,6 +30,7 @@ pub const help = """
     challenge 6 5 4 3 2 1   release a row of your own
     failures                list the rows that are waiting for a fix
     replay 213456           see that failure rise, height by height
+    watch, unwatch          start or stop seeing every row that rises
     scores, help, quit
   """
 
@@ -47,6 +50,8 @@ pub fn parse(line: [u8]) -> Command fails Refusal {
     "failures" => :failures
     "replay" => :replay(parse_arrangement(arguments) else fail Refusal.replay_usage)
     "scores" => :scores
+    "watch" => :watch
+    "unwatch" => :unwatch
     else => fail Refusal.unknown
   }
 }

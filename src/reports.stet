@@ -9,11 +9,11 @@ import ./tubes { Link, Row }
 const arrangement_count = arrangements.all_rows.size
 const max_leaders = 10
 
-fn in_points(points: Points) -> Text { points.with_noun("point", "points") }
+pub fn in_points(points: Points) -> Text { points.with_noun("point", "points") }
 
-fn in_failures(count: Size) -> Text { count.with_noun("failure", "failures") }
+pub fn in_failures(count: Size) -> Text { count.with_noun("failure", "failures") }
 
-fn numbers(row: Row) -> Text { row.map(number => "{number}").join(" ") }
+pub fn numbers(row: Row) -> Text { row.map(number => "{number}").join(" ") }
 
 fn quality(wrong_count: Size) -> Text {
   "The fountain sorts {arrangement_count - wrong_count} of the {arrangement_count} arrangements"

@@ -3,6 +3,7 @@ import error
 import net
 import server/auth_throttle
 import server/listener
+import ./bulletins { Audience }
 import ./fountain { database, save }
 import ./players { Name }
 import ./protocol { Command }
@@ -11,6 +12,7 @@ import ./refusal { Refusal }
 import ./reports
 
 const max_line_size = 256
+const idle_timeout = 30m
 
 const welcome = """
   Welcome to the Bubbling Number Fountain!
@@ -18,24 +20,49 @@ const welcome = """
   """
 
 pub const options: listener.Options = listener.Options {
-  idle_timeout: 30m,
+  idle_timeout,
   read_timeout: 5m,
   shutdown_timeout: 4s,
   files_per_connection: 0,
 }
 
-type Session { player: Name? = none, has_sent_command: Bool = false, is_over: Bool = false }
+type Session {
+  events_seen: Int,
+  player: Name? = none,
+  is_watching: Bool = false,
+  has_sent_command: Bool = false,
+  is_over: Bool = false,
+}
 
 pub fn handle_connection(edit connection: listener.Connection) {
   _visit = Crowd.arrive()
-  var session = Session {}
+  var session = Session { events_seen: database.state().news.count }
   connection.send("{welcome}\n")
   while not session.is_over {
-    connection.mark_idle()  // A shutdown doesn't wait for a connection that is between commands.
-    line = connection.read_line(max_line_size)
+    connection.send(session.take_news())
+    line = session.read_line_or_news(edit connection) else continue
     if line.trim().is_empty() { continue }
     connection.send("{session.answer(line, connection.socket)}\n")
   }
+}
+
+fn Session.take_news(edit self) -> Text {
+  state = database.state()
+  seen = replace(edit @events_seen, state.news.count)
+  bulletins.since(state.news, seen, Audience { player: @player, is_watching: @is_watching })
+}
+
+// Returns none if there's news before a whole line has arrived.
+fn Session.read_line_or_news(self, edit connection: listener.Connection) -> List<u8>? {
+  seen = @events_seen
+  news = database.watch(state => state.news.count > seen) catch e {
+    Log.line("can't follow the news: {e}")
+    fail listener.EndReason.aborted
+  }
+
+  connection.idle_timeout = if @is_watching { forever } else { idle_timeout }
+  connection.mark_idle()  // A shutdown doesn't wait for a connection that is between commands.
+  connection.read_line_or(max_line_size, news.key, () => news.is_due())
 }
 
 pub fn send_goodbye(socket: net.Conn, reason: listener.EndReason) {
@@ -92,6 +119,14 @@ fn Session.run(edit self, command: Command, socket: net.Conn) -> Text {
     :failures => reports.failures(database.state())
     :replay(arrangement) => reports.replay(database.state(), arrangement)
     :scores => reports.scores(database.state(), @player)
+    :watch => {
+      @is_watching = true
+      "You'll see every row that rises. To stop: unwatch"
+    }
+    :unwatch => {
+      @is_watching = false
+      "You'll only hear of finds and of changes to the gates."
+    }
     :build(link) => {
       builder = @name()
       reports.rebuilt("Built", link, save(state => state.build(builder, link)))

@@ -1,0 +1,86 @@
+// Decides which events a connection is told of, and words them. Each line begins with a star, so
+// that it can be told from a reply.
+import ./arrangements
+import ./fountain { Fixes, Judgment }
+import ./news { Event, News }
+import ./pictures { gate_name }
+import ./players { Name }
+import ./reports { in_failures, in_points, numbers }
+import ./tubes { Link, Row }
+
+// Everyone hears of finds and of changes to the gates. A watcher also sees each row rise.
+pub data Audience { player: Name?, is_watching: Bool }
+
+pub fn since(latest: News, seen: Int, audience: Audience) -> Text {
+  events = latest.since(seen)
+  missed = latest.count - seen - events.size
+  var text = ""
+  if missed > 0 {
+    text.add("* You fell behind, and missed {missed.with_noun("event", "events")}.\n")
+  }
+
+  for event in events {
+    if is_own_move(event, audience.player) { continue }
+    bulletin = describe(event, audience.is_watching) else continue
+    for line in bulletin.lines() { text.add("* {line}\n") }
+  }
+
+  text
+}
+
+// A player has already had the reply to their own move.
+fn is_own_move(event: Event, player: Name?) -> Bool {
+  match event {
+    :joined(name) | :built(name, _, _) | :removed(name, _, _) | :challenged(name, _, _) =>
+      name == player
+    :rose(_, _) | :returned(_, _) | :went_idle(_) | :wore_out(_) | :fixed_by_wear(_) => false
+  }
+}
+
+fn describe(event: Event, is_watching: Bool) -> Text? {
+  match event {
+    :joined(name) => "{name} joined."
+    :built(builder, link, fixes) => "{builder} built {gate_name(link)}{fixing(fixes)}."
+    :removed(builder, link, fixes) => "{builder} removed {gate_name(link)}{fixing(fixes)}."
+    :challenged(challenger, row, judgment) => challenge(challenger, row, judgment, is_watching)
+    :rose(_, _) | :returned(_, _) if not is_watching => none
+    :rose(row, links) => "A row rises: {course(links, row)}"
+    :returned(row, links) =>
+      "Failure {arrangements.of(row)} returns:\n{pictures.of_ascent(links, row)}"
+    :went_idle(link) => "Gate {gate_name(link)} is idle, so anyone may remove it."
+    :wore_out(link) => "Gate {gate_name(link)} wore out!"
+    :fixed_by_wear(count) => "That happened to fix {in_failures(count)}."
+  }
+}
+
+fn fixing(fixes: Fixes) -> Text {
+  if fixes.count == 0 { return "" }
+  ", and fixed {in_failures(fixes.count)} for {in_points(fixes.points)}"
+}
+
+fn challenge(challenger: Name, row: Row, judgment: Judgment, is_watching: Bool) -> Text? {
+  reward = match judgment.verdict {
+    :in_order | :known(_) if not is_watching => return none
+    :in_order | :known(_) => return "{challenger} releases {course(judgment.links, row)}"
+    :found(points) => "for {in_points(points)}"
+    :found_again => "again"
+  }
+
+  headline = "{challenger} found failure {arrangements.of(row)} {reward}."
+  if is_watching { "{headline}\n{pictures.of_ascent(judgment.links, row)}" } else { headline }
+}
+
+fn course(links: [Link], row: Row) -> Text {
+  surfaced = tubes.rise(links, row)
+  "{numbers(row)} -> {numbers(surfaced)}  {pictures.ending(surfaced)}"
+}
+
+test "a connection that has fallen behind is told what it missed" {
+  var latest = News()
+  for _ in 0..203 {
+    latest.tell(:wore_out(Link { height: 3, left: 0, right: 3 }))
+  }
+
+  text = since(latest, 1, Audience { player: none, is_watching: false })
+  expect text == "* You fell behind, and missed 2 events.\n{"* Gate 3 A D wore out!\n".repeat(200)}"
+}
