@@ -383,3 +383,37 @@ test "a silent visitor is sent home after half an hour, but a watcher may stay" 
     expect send("watcher", "scores") == "Nobody has joined yet."
   })
 }
+
+// ## Pace
+
+const too_fast = "! Not so fast. Wait a little, and try again."
+
+test "a player gets five challenges at once and then one every five seconds, on any connection" {
+  with_server(() => {
+    ann_returns = join("ann")
+    _ = join("bo")
+    for _ in 0..5 {
+      expect challenge("ann", "1 2 3 4 5 6") == "The gates held. No points."
+    }
+
+    connect("second")
+    _ = send("second", ann_returns)
+    expect challenge("second", "1 6 2 3 4 5") == too_fast
+    expect challenge("bo", "1 6 2 3 4 5").starts_with("You found")
+
+    wait(5s)
+    expect challenge("ann", "1 2 3 4 5 6") == "The gates held. No points."
+    expect challenge("ann", "1 2 3 4 5 6") == too_fast
+  })
+}
+
+test "a flood of building or of sign-ups is cut short" {
+  with_server(() => {
+    _ = join("ann")
+    built = exchange("ann", "build 8 a b\nremove 8 a b\n".repeat(13))
+    expect built.size == 26 and built.count(line => line == too_fast) == 2
+
+    joined = exchange("ann", List.filled_by(101, i => "join p{i}\n").join(""))
+    expect joined.size == 101 and joined.count(line => line == too_fast) == 2
+  })
+}

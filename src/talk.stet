@@ -3,8 +3,10 @@ import error
 import net
 import server/auth_throttle
 import server/listener
+import server/rate { Rate }
 import ./bulletins { Audience }
 import ./fountain { database, save }
+import ./pace
 import ./players { Name }
 import ./protocol { Command }
 import ./pump { Crowd }
@@ -27,6 +29,7 @@ pub const options: listener.Options = listener.Options {
 }
 
 type Session {
+  address_key: u64,
   events_seen: Int,
   player: Name? = none,
   is_watching: Bool = false,
@@ -36,7 +39,11 @@ type Session {
 
 pub fn handle_connection(edit connection: listener.Connection) {
   _visit = Crowd.arrive()
-  var session = Session { events_seen: database.state().news.count }
+  var session = Session {
+    address_key: connection.source(),
+    events_seen: database.state().news.count,
+  }
+
   connection.send("{welcome}\n")
   while not session.is_over {
     connection.send(session.take_news())
@@ -128,23 +135,30 @@ fn Session.run(edit self, command: Command, socket: net.Conn) -> Text {
       "You'll only hear of finds and of changes to the gates."
     }
     :build(link) => {
-      builder = @name()
+      builder = @take_turn(pace.rebuilding)
       reports.rebuilt("Built", link, save(state => state.build(builder, link)))
     }
     :remove(link) => {
-      builder = @name()
+      builder = @take_turn(pace.rebuilding)
       reports.rebuilt("Removed", link, save(state => state.remove(builder, link)))
     }
     :challenge(row) => {
-      challenger = @name()
+      challenger = @take_turn(pace.challenges)
       reports.challenged(row, save(state => state.challenge(challenger, row)))
     }
   }
 }
 
-fn Session.name(self) -> Name { @player else fail Refusal.not_joined }
+// Returns the player's name, if they may make a move now. The limit is on the name, so it's no use
+// connecting twice.
+fn Session.take_turn(self, limit: Rate) -> Name {
+  name = @player else fail Refusal.not_joined
+  pace.keep_to(limit, name)
+  name
+}
 
 fn Session.sign_up(edit self, name: Name) -> Text {
+  pace.keep_to(pace.sign_ups, "{@address_key}")
   key = players.new_key()
   save(state => state.sign_up(name, players.hash_key(key)))
   @player = name

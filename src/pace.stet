@@ -1,0 +1,16 @@
+// How often a player may act. Without this, one script could wear out every gate in a moment, or
+// try all 720 arrangements before a person had typed one.
+import server/rate { Rate }
+import ./refusal { Refusal }
+
+pub const challenges = Rate { name: "challenges", n: 1, per: 5s, burst: 5 }
+
+// The burst is enough to fill an empty fountain.
+pub const rebuilding = Rate { name: "rebuilding", n: 1, per: 2s, burst: 24 }
+
+// This one is for an address, which a whole classroom may share.
+pub const sign_ups = Rate { name: "sign-ups", n: 1, per: 1m, burst: 100 }
+
+pub fn keep_to(limit: Rate, who: Str) {
+  if not rate.spend(limit, who, 1) { fail Refusal.too_fast }
+}
