@@ -38,6 +38,8 @@ pub type Fountain {
 
 pub Fountain is store.Tables
 
+pub fn Fountain.new() -> Fountain { Fountain {} }
+
 pub const database = saved_state.Database<Fountain>.new()
 
 // Makes a move as one change, and waits until it's on disk.

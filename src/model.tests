@@ -1,0 +1,185 @@
+// Plays generated games on the fountain and on a slow, plain model, which is written from the
+// rules in words and calls none of the game's code.
+import ./fountain { Fountain, Verdict }
+import ./tubes { Link, Row }
+
+data ModelGate { link: Link, builder: Text?, swaps: Int = 0, unused_rows: Int = 0 }
+data Known { row: Row, finder: Text, worth: Int }
+
+type Model {
+  gates: List<ModelGate>,
+  known: List<Known> = [],
+  paid: List<(Text, Row)> = [],
+  points: Map<Text, Int> = Map(),
+}
+
+// Returns the row at the surface, and the gates that swapped.
+fn Model.rise(self, released: Row) -> (Row, List<Link>) {
+  var row = copy released, swapped = List<Link>()
+  for link in @gates.map(gate => gate.link).sorted_by(link => link.height) {
+    if row[link.left] > row[link.right] {
+      row.swap(link.left, link.right)
+      swapped.push(link)
+    }
+  }
+
+  (row, swapped)
+}
+
+fn Model.gets_wrong(self, row: Row) -> Bool { @rise(row).0[..] != row.sorted() }
+
+// The tubes, from that of the smallest number to that of the largest. The sort is stable.
+fn order(row: Row) -> List<Int> { [0, 1, 2, 3, 4, 5].sorted_by(tube => row[tube]) }
+
+const every_order: List<Row> = list_every_order()
+
+fn list_every_order() -> List<Row> {
+  var rows = List<Row>()
+  for number in 0..6.pow(6) {
+    var row: Row = [0; 6]
+    for tube in 0..6 { row[tube] = number / 6.pow(tube) % 6 }
+    if Set.of(row).size == 6 { rows.push(row) }
+  }
+
+  rows
+}
+
+fn Model.close_fixed(edit self, fixer: Str?) {
+  for failure in @known.filter(failure => not @gets_wrong(failure.row)) {
+    if fixer is some(name) and name != failure.finder {
+      @points.get_or_insert(name, 0) += failure.worth
+    }
+  }
+
+  @known = @known.filter(failure => @gets_wrong(failure.row))
+}
+
+fn Model.build(edit self, name: Str, link: Link) -> Bool {
+  taken = @gates
+    .filter(gate => gate.link.height == link.height)
+    .flat_map(gate => [gate.link.left, gate.link.right])
+  if taken.has(link.left) or taken.has(link.right) { return false }
+  @gates.push(ModelGate { link, builder: name })
+  @close_fixed(name)
+  true
+}
+
+fn Model.remove(edit self, name: Str, index: Int) -> Bool {
+  if @gates[index].builder != name and @gates[index].unused_rows < 20 { return false }
+  _ = @gates.remove(index)
+  @close_fixed(name)
+  true
+}
+
+fn Model.wear(edit self, row: Row, is_fresh: Bool) {
+  swapped = @rise(row).1
+  for edit gate in @gates {
+    if is_fresh { gate.unused_rows += 1 }
+    if swapped.has(gate.link) {
+      gate.swaps += 1
+      gate.unused_rows = 0
+    }
+  }
+
+  @gates.retain(gate => gate.swaps < 50)
+  @close_fixed(none)
+}
+
+fn Model.judge(edit self, name: Str, row: Row) -> Verdict {
+  if not @gets_wrong(row) { return :in_order }
+  if @known.first_where(failure => order(failure.row) == order(row)) is some(failure) {
+    return :known(failure.finder)
+  }
+
+  wrong = every_order.count(other => @gets_wrong(other))
+  worth = if wrong > 360 { 1 } else if wrong > 120 { 2 } else if wrong > 36 { 5 } else { 10 }
+  @known.push(Known { row, finder: name, worth })
+  if @paid.any(((who, other)) => who == name and order(other) == order(row)) { return :found_again }
+  @paid.push((name, row))
+  @points.get_or_insert(name, 0) += worth
+  :found(worth)
+}
+
+type Who = ann | bo
+type Repeats = Int where 1 <= it <= 60
+
+// With so few rows, steps often meet the same failure.
+table Favorite | row: Row {
+  high_second  | [1, 6, 2, 3, 4, 5]
+  renumbered   | [0, 9, 0, 3, 3, 7]
+  low_last     | [1, 2, 4, 5, 6, 3]
+  backward     | [6, 5, 4, 3, 2, 1]
+}
+
+type Step =
+  | build(Who, Link)
+  | plug_the_gap(Who)
+  | remove(Who, from_newest: u8)
+  | challenge(Who, Row)
+  | challenge_favorite(Who, Favorite)
+  | beats(Row, Repeats)
+
+fn take_step(edit state: Fountain, edit model: Model, step: Step) {
+  match step {
+    :build(who, link) => {
+      was_built = {
+        _ = state.build(who.name, link)
+        true
+      } catch _ {
+        false
+      }
+
+      expect was_built == model.build(who.name, link)
+    }
+    :plug_the_gap(who) =>
+      take_step(edit state, edit model, :build(who, Link { height: 1, left: 1, right: 3 }))
+    :remove(who, from_newest) => {
+      if model.gates.is_empty() { return }
+      index = model.gates.size - 1 - Int(from_newest) % model.gates.size
+      was_removed = {
+        _ = state.remove(who.name, model.gates[index].link)
+        true
+      } catch _ {
+        false
+      }
+
+      expect was_removed == model.remove(who.name, index)
+    }
+    :challenge(who, row) => {
+      expect state.challenge(who.name, row).verdict == model.judge(who.name, row)
+      model.wear(row, is_fresh: false)
+    }
+    :challenge_favorite(who, favorite) =>
+      take_step(edit state, edit model, :challenge(who, favorite.row))
+    :beats(fresh, repeats) => for _ in 0..repeats { take_beat(edit state, edit model, fresh) }
+  }
+}
+
+// The model leaves it to the fountain which known failure returns when.
+fn take_beat(edit state: Fountain, edit model: Model, fresh: Row) {
+  seen = state.news.count
+  state.beat(fresh)
+  if state.news.since(seen)[0] is :returned(row, _) {
+    expect model.known.any(failure => failure.row == row)
+    model.wear(row, is_fresh: false)
+  } else {
+    model.wear(fresh, is_fresh: true)
+  }
+}
+
+test "the fountain agrees with a plain model" (steps: List<Step>) {
+  var state = Fountain()
+  var model = Model { gates: state.gates.links().map(link => ModelGate { link, builder: none }) }
+  for who in Who.all { state.sign_up(who.name, [0; 32]) }
+
+  for step in steps {
+    take_step(edit state, edit model, step)
+    expect state.gates.all.map(gate => (gate.link, Int(gate.swaps_left), gate.is_idle()))
+      == model.gates.map(gate => (gate.link, 50 - gate.swaps, gate.unused_rows >= 20))
+    expect Set.of(state.failures.all().values().map(failure => failure.row))
+      == Set.of(model.known.map(failure => failure.row))
+    for who in Who.all {
+      expect state.points(who.name) == (model.points.get(who.name) else 0)
+    }
+  }
+}
