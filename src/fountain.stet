@@ -137,6 +137,11 @@ fn Fountain.finish_rebuilding(edit self, builder: Name, wrong_before: Size) -> P
 
 // Call this whenever a gate has come or gone. It returns the failures that now come out in order.
 fn Fountain.close_fixed_failures(edit self) -> List<Failure> {
+  // A failure stays known exactly as long as the gates get it wrong.
+  claim every arrangement: Arrangement {
+    @failures.row(arrangement) == if_unfixed((old @failures).row(arrangement), @gates.links())
+  }
+
   links = @gates.links()
   var fixed = List<Failure>()
   for (arrangement, failure) in @failures.all().to_list() {
@@ -147,6 +152,10 @@ fn Fountain.close_fixed_failures(edit self) -> List<Failure> {
   }
 
   fixed
+}
+
+spec fn if_unfixed(known: Failure?, links: [Link]) -> Failure? {
+  if known is some(failure) and not tubes.sorts(links, failure.row) { known } else { none }
 }
 
 pub fn Fountain.count_wrong(self) -> Size { arrangements.count_wrong(@gates.links()) }
