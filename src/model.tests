@@ -1,5 +1,6 @@
 // Plays generated games on the fountain and on a slow, plain model, which is written from the
 // rules in words and calls none of the game's code.
+import random
 import ./fountain { Fountain, Verdict }
 import ./tubes { Link, Row }
 
@@ -167,7 +168,7 @@ fn take_beat(edit state: Fountain, edit model: Model, fresh: Row) {
   }
 }
 
-test "the fountain agrees with a plain model" (steps: List<Step>) {
+fn play(steps: [Step]) {
   var state = Fountain()
   var model = Model { gates: state.gates.links().map(link => ModelGate { link, builder: none }) }
   for who in Who.all { state.sign_up(who.name, [0; 32]) }
@@ -181,5 +182,31 @@ test "the fountain agrees with a plain model" (steps: List<Step>) {
     for who in Who.all {
       expect state.points(who.name) == (model.points.get(who.name) else 0)
     }
+  }
+}
+
+test "the fountain agrees with a plain model" (steps: List<Step>) { play(steps) }
+
+// Generated games are short, and seldom get as far as a failure that's found, fixed and found
+// again.
+test "the fountain agrees with a plain model through long games" {
+  var rng = random.new(each(0..30))
+  play(List.filled_by(200, _ => random_step(edit rng)))
+}
+
+fn random_step(edit rng: random.Rng) -> Step {
+  who = Who.all[rng.below(2)]
+  left = rng.below(5)
+  link = Link { height: 1 + rng.below(8), left, right: left + 1 + rng.below(5 - left) }
+  var row: Row = [0; 6]
+  for edit bubble in row { bubble = rng.below(9) }
+
+  match rng.below(10) {
+    0 => :build(who, link)
+    1 | 2 => :plug_the_gap(who)
+    3 | 4 => :remove(who, u8(rng.below(3)))
+    5 => :challenge(who, row)
+    6 => :beats(row, 1 + rng.below(20))
+    else => :challenge_favorite(who, Favorite.all[rng.below(4)])
   }
 }
