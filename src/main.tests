@@ -131,18 +131,18 @@ test "a gate that one player builds is there for everyone, but a visitor can onl
             8   |   |   |   |   |   |
             7   |   |   |   |   |   |
             6   |   |   |   |   |   |
-            5   |   o===o   |   |   |   5 B C  50 left
-                |   |   |   o===o   |   5 D E  50 left
-            4   o===o   |   |   |   |   4 A B  50 left
-                |   |   o===o   |   |   4 C D  50 left
-                |   |   |   |   o===o   4 E F  50 left
-            3   o===========o   |   |   3 A D  50 left
-            2   |   o===o   |   |   |   2 B C  50 left
-                |   |   |   o===o   |   2 D E  50 left
-            1   o===================o   1 A F  50 left
-                |   o=======o   |   |   1 B D  50 left  by ann
-                |   |   o=======o   |   1 C E  50 left
-      The fountain sorts 576 of the 720 arrangements.
+            5   |   o===o   |   |   |   5 B C  50 swaps left
+                |   |   |   o===o   |   5 D E  50 swaps left
+            4   o===o   |   |   |   |   4 A B  50 swaps left
+                |   |   o===o   |   |   4 C D  50 swaps left
+                |   |   |   |   o===o   4 E F  50 swaps left
+            3   o===========o   |   |   3 A D  50 swaps left
+            2   |   o===o   |   |   |   2 B C  50 swaps left
+                |   |   |   o===o   |   2 D E  50 swaps left
+            1   o===================o   1 A F  50 swaps left
+                |   o=======o   |   |   1 B D  50 swaps left  by ann
+                |   |   o=======o   |   1 C E  50 swaps left
+      The fountain sorts 576 of the 720 arrangements, and has 0 failures to fix.
       """
   })
 }
@@ -288,7 +288,7 @@ test "a failure is listed and replayed as it happened, until it's fixed" {
 // The swaps that the gates have left between them.
 fn total_swaps_left(picture: Str) -> Int {
   picture.lines().filter(line => line.contains(" left")).sum(line => {
-    line.cut_text(" left").0.words().last()?.to_int() else panic("no count in {line}")
+    line.cut_text(" swap").0.words().last()?.to_int() else panic("no count in {line}")
   })
 }
 
@@ -315,7 +315,7 @@ test "a gate that never swaps is highlighted, and then anyone can clear it away"
     wait(205s)
     expect listen("ann").count(line => line == "* Gate 8 A B is idle, so anyone may remove it.")
       == 1
-    expect send("bo", "look").contains("8 A B  50 left  by ann  << IDLE\n")
+    expect send("bo", "look").contains("8 A B  50 swaps left  by ann  << IDLE\n")
     expect send("bo", "remove 8 a b").starts_with("Removed 8 A B.")
   })
 }

@@ -44,7 +44,8 @@ fn gate_cell(gate: Gate, tube: Tube) -> Text {
 fn gate_remark(gate: Gate) -> Text {
   warning = if gate.is_idle() { "  << IDLE" } else { "" }
   owner = if gate.builder is some(name) { "  by {name}" } else { "" }
-  "{gate_name(gate.link)}  {"{gate.swaps_left}".pad_start(2)} left{owner}{warning}"
+  life = gate.swaps_left.with_noun("swap", "swaps").pad_start(8)
+  "{gate_name(gate.link)}  {life} left{owner}{warning}"
 }
 
 // Draws a row as it leaves each height that has gates. The numbers that have just been swapped are

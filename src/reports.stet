@@ -20,7 +20,8 @@ fn quality(wrong_count: Size) -> Text {
 }
 
 pub fn look(state: Fountain) -> Text {
-  "{pictures.of_gates(state.gates)}\n{quality(state.count_wrong())}."
+  summary = "{quality(state.count_wrong())}, and has {in_failures(state.failures.size())} to fix."
+  "{pictures.of_gates(state.gates)}\n{summary}"
 }
 
 pub fn rebuilt(verb: Str, link: Link, progress: Progress) -> Text {
