@@ -1,8 +1,29 @@
-// Checks the built server over real sockets. It's run in an empty folder, with the program's path
-// in PROGRAM and a free port in PORT.
+// Plays the largest game on the built server, over real sockets: every gate wears out, all 719
+// failures are found in front of a crowd, with a kill partway, and one builder fixes them all.
+// It's run in an empty folder, with the program's path in PROGRAM and a free port in PORT.
 import exec
 import net
 import settings
+import tasks
+
+const watcher_count = 500
+const challenges_each = 5
+
+const perfect_gates = [
+  "1 a f", "1 b d", "1 c e", "2 b c", "2 d e", "3 a d", "3 c f", "4 a b", "4 c d", "4 e f", "5 b c",
+  "5 d e",
+]
+
+fn port() -> net.Port { settings.port("PORT") else panic("PORT isn't set") }
+
+fn start_server(beat: Str) -> exec.Child {
+  program = Env.get("PROGRAM") else panic("PROGRAM isn't set")
+  command = exec.any_program(program, ["--listen", "127.0.0.1:{port()}", "--beat", beat])
+  :started(server) = exec.start(command, exec.Start { output: :pipe, error: :inherit })
+    else panic("the server didn't start")
+  if Exec.stream(server, :output)?.next() is none { panic("the server didn't start") }
+  server
+}
 
 // Reads until `ending` has arrived, and returns all that came.
 fn read_until(client: net.Conn, ending: Str) -> Text {
@@ -14,18 +35,65 @@ fn read_until(client: net.Conn, ending: Str) -> Text {
   text
 }
 
-fn main() {
-  program = Env.get("PROGRAM") else panic("PROGRAM isn't set")
-  port = settings.port("PORT") else panic("PORT isn't set")
-  command = exec.any_program(program, ["--listen", "127.0.0.1:{port}"])
-  :started(server) = exec.start(command, exec.Start { output: :pipe, error: :inherit })
-    else panic("the server didn't start")
-  if Exec.stream(server, :output)?.next() is none { panic("the server didn't start") }
+fn connect(commands: Str) -> net.Conn {
+  client = net.connect("127.0.0.1", port())
+  client.add("{commands}\n".bytes)
+  client
+}
 
-  var clients = List<net.Conn>()
-  for _ in 0..100 { clients.push(net.connect("127.0.0.1", port)) }
-  for i, client in clients { client.add("join p{i}\n".bytes) }
-  for i, client in clients { _ = read_until(client, "Welcome, p{i}.") }
+// Sends commands on a connection of their own, and returns all that comes back.
+fn visit(commands: Str) -> Text { read_until(connect("{commands}\nquit"), "Goodbye.") }
+
+fn must_contain(text: Str, wanted: Str) {
+  if not text.contains(wanted) { panic("expected {wanted}, but got {text}") }
+}
+
+// A challenge for each arrangement of the six largest numbers.
+fn all_challenges() -> List<Text> {
+  var lines: List<Text> = ["challenge"]
+  for _ in 0..6 {
+    lines = lines.flat_map(line => {
+      ["94", "95", "96", "97", "98", "99"]
+        .filter(number => not line.contains(number))
+        .map(number => "{line} {number}")
+    })
+  }
+
+  lines
+}
+
+// Has a team of new players send these challenges all at once, and returns how many were paid.
+fn release_together(team: Str, challenges: [Text]) -> Int {
+  tasks
+    .map_index(challenges.size / challenges_each, i => {
+      own = challenges[i * challenges_each..(i + 1) * challenges_each]
+      visit("join {team}{i}\n{own.join("\n")}").count("and earn 1 point!")
+    })
+    .sum()
+}
+
+fn main() {
+  challenges = all_challenges()
+  first_server = start_server("10ms")
+  _bystander = connect("help")  // The fountain only runs while someone is connected.
+  while not visit("look").contains("sorts 1 of the 720") { _ = tasks.sleep(100ms) }
+  var paid = release_together("early", challenges[..360])
+  _ = exec.stop(first_server, :kill, 10s)
+
+  // The watchers stop reading, which mustn't hold anyone else up.
+  server = start_server("1s")
+  var watchers = List<net.Conn>()
+  for _ in 0..watcher_count { watchers.push(connect("watch")) }
+  for watcher in watchers { _ = read_until(watcher, "To stop: unwatch") }
+  paid += release_together("late", challenges[360..])
+  if paid != 719 { panic("{paid} failures were paid for") }
+  must_contain(visit("failures"), "719 failures to fix.")
+
+  mended =
+    visit("join mender\n{perfect_gates.map(gate => "build {gate}").join("\n")}\nscores\nlook")
+  must_contain(mended, "You have 719 points.")
+  must_contain(mended, "sorts 720 of the 720 arrangements, and has 0 failures to fix.")
+  _ = read_until(watchers[0], "* mender built 5 D E")
 
   if exec.stop(server, :term, 10s) is not :exited(0) { panic("the server didn't stop cleanly") }
 }
