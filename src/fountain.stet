@@ -186,6 +186,8 @@ pub fn Fountain.challenge(edit self, challenger: Name, row: Row) -> Judgment {
     points > 0 and @score(challenger) == (old self).score(challenger) + points
   }
 
+  claim if result.verdict is not :found(_) { identical(@players, old @players) }
+
   // An already known failure earns nothing, for anyone, and nor does a row that comes out in order.
   claim if held or was_known { identical(@players, old @players) }
 
@@ -212,6 +214,9 @@ fn Fountain.wear_gates(edit self, row: Row, source: Source) {
 }
 
 fn Fountain.judge(edit self, challenger: Name, links: [Link], row: Row) -> Verdict {
+  // Once a row has come out wrong, it's a known failure.
+  claim if not tubes.sorts(links, row) { @failures.row(arrangements.of(row)) is not none }
+
   if tubes.sorts(links, row) { return :in_order }
   arrangement = arrangements.of(row)
   if @failures.get(arrangement) is some(known) { return :known(known.finder) }
