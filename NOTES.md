@@ -19,3 +19,26 @@
 5. A failure keeps returning until it's fixed, and no longer.
 6. A gate wears only when it swaps, and nobody else can take mine out unless it's idle.
 7. Nobody else can play under my name, and the points that I've been told of are never lost.
+
+## Other rules
+- A new fountain starts with ten of the twelve gates that would sort every row. They have no builder.
+- Equal numbers are allowed in a row. In its arrangement, they count from left to right.
+- A failure is worth 10 points if the gates got at most 36 arrangements wrong at its release, 5 for
+  at most 120, 2 for at most 360, and otherwise 1.
+- A failure is fixed as soon as a gate is built, removed or worn out so that its row would come out
+  in order. Nobody is paid for a fix by wear.
+- Failures return in the order of their numbers, round and round, so each waits at most one lap.
+- A random row that comes out wrong isn't a known failure. Watchers see it, and may claim it.
+- Every row wears the gates, including a challenge that earns nothing. A gate finishes its last swap.
+- Any swap ends a gate's idleness, but only random rows count toward it.
+- The fountain rests while nobody is connected.
+- A name is 1 to 16 letters or digits, and case never matters. There's room for 100,000. A lost key
+  can't be replaced, even if the reply that carried it never arrived.
+- A player may challenge 5 times at once and then every 5 seconds, and build or remove 24 times at
+  once and then every 2 seconds. An address may sign up 100 names at once and then one a minute.
+  A move that's refused for another reason still counts, and a restart resets the counts.
+- `scores` shows the ten best players, with ties in order of name.
+- Players get no news of their own moves, on any connection. A connection that falls over 200 events
+  behind is told how many it missed.
+- A connection is closed for a wrong key, a line of over 256 bytes, a line left unfinished for five
+  minutes, an unknown word before its first command, or half an hour of silence unless it's watching.

@@ -1,3 +1,73 @@
 # The Bubbling Number Fountain
 
-A shared sorting game, played over TCP with a plain line-by-line client. SPEC.md describes it.
+A shared sorting game, played over TCP. Rows of six numbers rise through tubes A to F. Builders
+connect pairs of tubes with gates, which send the smaller number left. Challengers look for rows
+that still surface out of order.
+
+## Run it
+Build it with `stet build`, and then:
+
+    tmp/main --listen 127.0.0.1:7000
+
+It saves the game in `data`, or in the folder given by `--data`. `--beat 2s` makes the fountain run
+faster. Connect with any line-by-line client, such as `nc 127.0.0.1 7000`, and type `help`. The
+connection isn't encrypted.
+
+    join ann
+    Welcome, ann. To come back, keep this line: join ann a263f24b0b751b2ba8ec55dffb8f94f2
+    challenge 1 6 2 3 4 5
+              A   B   C   D   E   F
+    surface   1   2   3   4   6   5   OUT OF ORDER
+          5   1   2   3 ( 4)( 6)  5   D<>E
+          4   1   2 ( 3)( 6)  4   5   C<>D
+          3   1   2   6   3   4   5
+          2   1 ( 2)( 6)  3   4   5   B<>C
+          1   1   6   2   3   4   5
+    release   1   6   2   3   4   5
+    You found failure 162345, and earn 2 points!
+    build 1 b d
+    Built 1 B D. The fountain sorts 576 of the 720 arrangements (it was 468).
+    You fixed 1 failure, and earn 0 points.
+
+## How to play
+| Command | What it does |
+|-|-|
+| `join NAME`, `join NAME KEY` | Become a player, or come back as one. A visitor can only look on. |
+| `look` | Draw the gates, with their wear, and highlight the idle ones. |
+| `build 3 A D`, `remove 3 A D` | Add or take out a gate between two tubes, at a height from 1 to 8. |
+| `challenge 6 5 4 3 2 1` | Release a row of six numbers from 0 to 99. |
+| `failures`, `replay 162345` | List the rows that wait for a fix, or see one rise again. |
+| `watch`, `unwatch` | Start or stop seeing every row, with a replay of each failure. |
+| `scores`, `help`, `quit` | |
+
+- **Finding.** A failure is named by its arrangement, which is each number's place in the sorted
+  row. A new one earns 1, 2, 5 or 10 points, and more the fewer the fountain gets wrong.
+- **Fixing.** A builder who makes another player's failure come out in order earns its worth too.
+- **Returns.** Every five seconds the fountain releases a row. Every other one is a known failure,
+  if there are any, and the rest are random.
+- **Wear.** A gate is gone after 50 swaps. It's idle once 20 random rows have passed since its last
+  swap, and then anyone may remove it.
+
+A line that begins with `*` is news, and one that begins with `!` is a refusal. NOTES.md has the
+smaller rules.
+
+## What's proved
+- Every row reaches the surface with exactly the numbers it started with.
+- No tube belongs to two gates at the same height, and a gate can always be built where both of its
+  tubes are free.
+- A challenge is judged against the gates in place at its release. It's paid exactly when it comes
+  out wrong, isn't known and hasn't paid that player before. A wrong row becomes known, and
+  changing its numbers while keeping their order doesn't make it new.
+- The check that follows a change to the gates closes exactly the failures that now come out in
+  order. That every such change is followed by it is only tested.
+- A gate can be removed exactly when it's the player's own or idle, and no other goes with it.
+- A gate sends the smaller number left, and wears by one for each swap and never otherwise. That a
+  row meets the gates from the bottom up, and working out which of them swapped, are only tested.
+
+Three rules are checked on every change, and nothing is saved if one is broken: a name stays with
+its first key, points are never taken away, and a failure stays known until it's fixed.
+
+The rest is only tested. Whole games are compared with a plain model, which covers the amounts
+paid, wear and idleness. The real server is run on a simulated network and disk, for signing in,
+pictures, returns, news, pace, races, and points that survive a crash. A script has the built
+server pay for all 719 failures in front of 500 watchers.
