@@ -41,7 +41,7 @@ connection isn't encrypted.
 | `scores`, `help`, `quit` | |
 
 - **Finding.** A failure is named by its arrangement, which is each number's place in the sorted
-  row. A new one earns 1, 2, 5 or 10 points, and more the fewer the fountain gets wrong.
+  row. A new one earns from 1 to 10 points: the better the fountain sorts, the more it pays.
 - **Fixing.** A builder who makes another player's failure come out in order earns its worth too.
 - **Returns.** Every five seconds the fountain releases a row. Every other one is a known failure,
   if there are any, and the rest are random.

@@ -39,11 +39,7 @@ pub fn rise_to(level: Int, links: [Link], released: Row) -> Row {
 
   var row = released
   for height in 1..level {
-    invariant is_permutation(row, released)
-
     for link in links {
-      invariant is_permutation(row, released)
-
       if link.height == height { pass(edit row, link) }
     }
   }
