@@ -63,7 +63,13 @@ pub fn starting_gates() -> Gates {
   gates
 }
 
-pub fn Gates.links(self) -> List<Link> { @all.map(gate => gate.link) }
+pub fn Gates.links(self) -> List<Link> {
+  // A row meets just the gates that are in place, and what `tubes` claims of it applies.
+  claim result == @all.map(gate => gate.link)
+  claim tubes.are_apart(result)
+
+  @all.map(gate => gate.link)
+}
 
 pub fn Gates.idle_links(self) -> List<Link> {
   @all.filter(gate => gate.is_idle()).map(gate => gate.link)
