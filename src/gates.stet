@@ -16,7 +16,11 @@ pub data Gate {
   rows_since_swap: Int = 0,  // Only the fountain's fresh rows are counted.
 }
 
-pub fn Gate.is_idle(self) -> Bool { @rows_since_swap >= rows_until_idle }
+pub fn Gate.is_idle(self) -> Bool {
+  claim result == (@rows_since_swap >= 20)
+
+  @rows_since_swap >= rows_until_idle
+}
 
 // Players choose the rows of challenges, and so those of failures too. If those counted toward
 // idleness, anyone could make a good gate look idle and then remove it.
@@ -65,7 +69,7 @@ pub fn starting_gates() -> Gates {
 
 pub fn Gates.links(self) -> List<Link> {
   // A row meets just the gates that are in place, and what `tubes` claims of it applies.
-  claim result == @all.map(gate => gate.link)
+  claim result.size == @all.size and every i in 0..result.size { result[i] == @all[i].link }
   claim tubes.are_apart(result)
 
   @all.map(gate => gate.link)
@@ -78,7 +82,10 @@ pub fn Gates.idle_links(self) -> List<Link> {
 pub fn Gates.build(edit self, link: Link, builder: Name?) {
   // A gate can be built exactly when both of its tubes are free at that height.
   claim fails == (old @all).any(gate => share_a_tube(gate.link, link))
-  claim @all == if succeeds { old @all + [Gate { link, builder }] } else { old @all }
+
+  // It starts with fifty swaps, and as far from idle as it can be.
+  spec new_gate = Gate { link, builder, swaps_left: 50, rows_since_swap: 0 }
+  claim @all == if succeeds { old @all + [new_gate] } else { old @all }
 
   if @all.any(gate => share_a_tube(gate.link, link)) { fail Refusal.tube_taken }
   @all.push(Gate { link, builder })
@@ -89,17 +96,31 @@ pub fn Gates.remove(edit self, link: Link, player: Name) {
   claim succeeds
     == (old @all).any(gate => gate.link == link and (gate.builder == player or gate.is_idle()))
   claim every gate in old @all { @all.has(gate) == (fails or gate.link != link) }
+  claim every gate in @all { (old @all).has(gate) }
 
   index = @all.find_where(gate => gate.link == link) else fail Refusal.no_such_gate
   if @all[index].builder != player and not @all[index].is_idle() { fail Refusal.not_yours }
   _ = @all.remove(index)
 }
 
+// Whether `now` is what's left of the gate `was` after one row. It's none if it has worn out.
+spec fn is_left_by_row(was: Gate, now: Gate?, has_swapped: Bool, source: Source) -> Bool {
+  gate = now else return has_swapped and was.swaps_left == 1
+  if gate.link != was.link or gate.builder != was.builder { return false }
+
+  // A gate wears by one for each swap, and a swap ends its idleness.
+  if has_swapped {
+    return gate.swaps_left == was.swaps_left - 1 and gate.rows_since_swap == 0
+  }
+
+  // Otherwise it doesn't wear, and only a fresh row brings it closer to being idle.
+  gate.swaps_left == was.swaps_left
+    and gate.rows_since_swap == was.rows_since_swap + (if source is :fresh { 1 } else { 0 })
+}
+
 // Returns the gate as a row leaves it, or none if that has worn it out.
 fn Gate.after_row(self, has_swapped: Bool, source: Source) -> Gate? {
-  // A gate wears by one for each swap, and never otherwise.
-  claim (result?.swaps_left else 0) == @swaps_left - (if has_swapped { 1 } else { 0 })
-  claim if result is some(gate) { gate.link == @link and gate.builder == @builder }
+  claim is_left_by_row(self, result, has_swapped, source)
 
   if has_swapped {
     return Gate { ..self, swaps_left: try SwapsLeft.of(@swaps_left - 1), rows_since_swap: 0 }
@@ -111,6 +132,19 @@ fn Gate.after_row(self, has_swapped: Bool, source: Source) -> Gate? {
   }
 }
 
+pub spec fn Gates.at(self, link: Link) -> Gate? { @all.first_where(gate => gate.link == link) }
+
+// Whether these are the gates that `before` becomes when one row rises through it.
+pub spec fn Gates.follow(self, before: Gates, row: Row, source: Source) -> Bool {
+  links = before.all.map(gate => gate.link)
+  every link: Link {
+    match before.at(link) {
+      some(was) => is_left_by_row(was, @at(link), tubes.changes_at(link, links, row), source)
+      none => @at(link) is none
+    }
+  }
+}
+
 // Wears the gates that this row swaps at, and returns those that are gone. A gate finishes its
 // last swap, so the row rises just as it would through new gates.
 pub fn Gates.wear(edit self, row: Row, source: Source) -> List<Link> {
@@ -118,8 +152,30 @@ pub fn Gates.wear(edit self, row: Row, source: Source) -> List<Link> {
     gate => gate.after_row(tubes.swaps(gate.link, (old self).links(), row), source)
   )
 
+  claim @follow(old self, row, source)
+
+  // No row that a player chose can leave someone's gate open to removal.
+  claim if source is :chosen {
+    every gate in @all {
+      if gate.is_idle() { (old @all).has(gate) }
+    }
+  }
+
+  // If none is gone, rows rise as they did.
+  claim if result.is_empty() { @links() == (old self).links() }
+
   links = @links()
   @all = @all.filter_map(gate => gate.after_row(tubes.swaps(gate.link, links, row), source))
   remaining = @links()
+  prove if every link in links { remaining.has(link) } { remaining == links } by {
+    prove every gate in old @all { remaining.has(gate.link) }
+    prove every gate in old @all {
+      gate.after_row(tubes.swaps(gate.link, links, row), source) is not none
+    }
+
+    prove @all.size == (old @all).size
+    prove every i in 0..@all.size { @all[i].link == (old @all)[i].link }
+  }
+
   links.filter(link => not remaining.has(link))
 }
