@@ -48,29 +48,38 @@ pub fn save<T: Copy + Owned>(move: pure fn(edit Fountain) -> T fails Refusal use
 }
 
 pub Fountain is saved_state.Stored {
-  // This runs after every change, and nothing is saved if a rule is broken.
+  // This runs after every change, and nothing is saved if a rule is broken. It's also proved that
+  // no change breaks one.
   fn rules(before: Fountain, after: Fountain, edit tx: saved_state.Tx) {
     names_are_kept = after.players.all_changes(before.players, (_, was, now) => {
       was is none or was?.key_hash == now?.key_hash
     })
 
-    tx.guard_rule("a name stays with its first key", names_are_kept)
+    kept_names = tx.keeps_rule("a name stays with its first key", names_are_kept)
+    proved require kept_names
 
     points_are_kept = after.players.all_changes(before.players, (_, was, now) => {
       (was?.points else 0) <= (now?.points else 0)
     })
 
-    tx.guard_rule("points are never taken away", points_are_kept)
+    kept_points = tx.keeps_rule("points are never taken away", points_are_kept)
+    proved require kept_points
 
     only_fixes_close = after.failures.all_changes(before.failures, (_, was, now) => {
-      if now is none and was is some(failure) {
-        tubes.sorts(after.gates.links(), failure.row)
+      if was is some(failure) {
+        now is none and tubes.sorts(after.gates.links(), failure.row)
       } else {
         true
       }
     })
 
-    tx.guard_rule("a failure stays known until it's fixed", only_fixes_close)
+    kept_failures = tx.keeps_rule("a failure stays as found until it's fixed", only_fixes_close)
+    proved require kept_failures
+
+    // Otherwise a player could be paid again for the same arrangement.
+    payments_are_kept = after.payments.all_old_rows(before.payments, _ => false)
+    kept_payments = tx.keeps_rule("a payment stays on record", payments_are_kept)
+    proved require kept_payments
   }
 }
 

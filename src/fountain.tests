@@ -34,6 +34,19 @@ test "a failure can't be forgotten until it's fixed" {
   expect not is_allowed(state => state.failures.remove(arrangements.of(wrong_row)))
 }
 
+test "a known failure can't be handed to another finder" {
+  expect not is_allowed(state => {
+    _ = state.failures.update(arrangements.of(wrong_row), failure => { failure.finder = "bo" })
+  })
+}
+
+test "a payment can't be struck from the record, or altered" {
+  paid = (Name("ann"), arrangements.of(wrong_row))
+  expect is_allowed(state => { _ = state.challenge("ann", [1, 2, 4, 5, 6, 3]) })
+  expect not is_allowed(state => state.payments.remove(paid))
+  expect not is_allowed(state => state.payments.put(paid, 0))
+}
+
 // ## Wear
 
 fn with_players() -> Fountain {
