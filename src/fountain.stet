@@ -80,8 +80,24 @@ pub Fountain is saved_state.Stored {
     payments_are_kept = after.payments.all_old_rows(before.payments, _ => false)
     kept_payments = tx.keeps_rule("a payment stays on record", payments_are_kept)
     proved require kept_payments
+
+    // This one would have to raise every known failure, so it's proved and never run.
+    if not tx.skips_proof {
+      proved require if before.knows_only_failures() { after.knows_only_failures() }
+    }
   }
 }
+
+// Each known failure is kept under its own arrangement, and the gates in place get it wrong.
+spec fn Fountain.knows_only_failures(self) -> Bool {
+  every arrangement: Arrangement {
+    if @failures.row(arrangement) is some(failure) {
+      arrangements.of(failure.row) == arrangement and not tubes.sorts(@gates.links(), failure.row)
+    }
+  }
+}
+
+pub proof fn a_new_fountain_knows_only_failures() { claim Fountain.new().knows_only_failures() }
 
 // ## Players
 
