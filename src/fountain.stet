@@ -116,6 +116,11 @@ pub fn Fountain.points(self, name: Name) -> Points? { @players.get(name)?.points
 
 spec fn Fountain.score(self, name: Name) -> Int { @players.row(name)?.points else 0 }
 
+// Whether this player has gained these points since `before`, and nobody else has gained or lost.
+spec fn Fountain.has_paid_only(self, name: Name, points: Int, before: Fountain) -> Bool {
+  @score(name) == before.score(name) + points and @players.differs_only_at(before.players, name)
+}
+
 // The players with the most points, best first, and by name where they tie.
 pub fn Fountain.leaders(self, count: Size) -> List<(Name, Player)> {
   @players.all_by(it => it.points).limit(count).to_list()
@@ -204,17 +209,42 @@ pub fn Fountain.challenge(edit self, challenger: Name, row: Row) -> Judgment {
 
   // It's paid exactly when it's a failure that isn't known, and that hasn't paid this player
   // before.
-  spec was_known = (old @failures).row(arrangements.of(row)) is not none
-  spec was_paid = (old @payments).row((challenger, arrangements.of(row))) is not none
+  spec arrangement = arrangements.of(row)
+  spec was_known = (old @failures).row(arrangement) is not none
+  spec was_paid = (old @payments).row((challenger, arrangement)) is not none
+  spec worth = arrangements.worth((old self).count_wrong())
   claim (result.verdict is :found(_)) == (not held and not was_known and not was_paid)
   claim if result.verdict is :found(points) {
-    points > 0 and @score(challenger) == (old self).score(challenger) + points
+    points > 0 and points == worth and @has_paid_only(challenger, points, old self)
   }
 
   claim if result.verdict is not :found(_) { identical(@players, old @players) }
 
   // An already known failure earns nothing, for anyone, and nor does a row that comes out in order.
   claim if held or was_known { identical(@players, old @players) }
+
+  // A payment goes on record, and nothing else does.
+  claim if result.verdict is :found(points) {
+    @payments.row((challenger, arrangement)) == points
+      and @payments.differs_only_at(old @payments, (challenger, arrangement))
+  } else {
+    identical(@payments, old @payments)
+  }
+
+  // A wrong row that's new is known afterward, unless it wore out a gate and that has fixed it.
+  claim if not held and not was_known {
+    @failures.row(arrangement)
+      == if_unfixed(Failure { row, links: result.links, finder: challenger, worth }, @gates.links())
+  }
+
+  // No other failure becomes known.
+  claim every other: Arrangement {
+    if @failures.row(other) is not none and (old @failures).row(other) is none {
+      not held and other == arrangement
+    }
+  }
+
+  claim @gates.follow(old @gates, row, :chosen)
 
   links = @gates.links()
   judgment = Judgment { links, verdict: @judge(challenger, links, row) }
