@@ -141,6 +141,14 @@ pub data Fixes { count: Size = 0, points: Points = 0 }
 pub data Progress { wrong_before: Size, wrong_after: Size, fixes: Fixes }
 
 pub fn Fountain.build(edit self, builder: Name, link: Link) -> Progress {
+  claim if succeeds { @has_paid_for_fixes(builder, result.fixes, old self) }
+
+  // The gate is the builder's, and building it wears no other.
+  claim succeeds == (old @gates).has_room_for(link)
+  claim if succeeds {
+    @gates.all == old @gates.all + [gates.Gate { link, builder }]
+  }
+
   wrong_before = @count_wrong()
   @gates.build(link, builder)
   progress = @finish_rebuilding(builder, wrong_before)
@@ -149,11 +157,35 @@ pub fn Fountain.build(edit self, builder: Name, link: Link) -> Progress {
 }
 
 pub fn Fountain.remove(edit self, builder: Name, link: Link) -> Progress {
+  claim if succeeds { @has_paid_for_fixes(builder, result.fixes, old self) }
+
+  // Only the player's own gate or an idle one can go, and the rest are left as they were.
+  claim succeeds
+    == ((old @gates).at(link) is some(gate) and (gate.builder == builder or gate.is_idle()))
+  claim every other: Link {
+    @gates.at(other) == if succeeds and other == link { none } else { (old @gates).at(other) }
+  }
+
   wrong_before = @count_wrong()
   @gates.remove(link, builder)
   progress = @finish_rebuilding(builder, wrong_before)
   @news.tell(:removed(builder, link, progress.fixes))
   progress
+}
+
+// Whether the builder, and nobody else, has been paid the worth of each failure that was known
+// `before`, that another player found, and that the gates now get right.
+spec fn Fountain.has_paid_for_fixes(self, builder: Name, fixes: Fixes, before: Fountain) -> Bool {
+  fixed = before.fixed_by(@gates.links())
+  fixes.count == fixed.size
+    and fixes.points
+      == fixed.sum(failure => if failure.finder == builder { 0 } else { failure.worth })
+    and @has_paid_only(builder, fixes.points, before)
+}
+
+// The known failures that these gates get right.
+spec fn Fountain.fixed_by(self, links: [Link]) -> [Failure] {
+  @failures.entries().map(entry => entry.1).filter(failure => tubes.sorts(links, failure.row))
 }
 
 fn Fountain.finish_rebuilding(edit self, builder: Name, wrong_before: Size) -> Progress {
@@ -171,6 +203,8 @@ fn Fountain.close_fixed_failures(edit self) -> List<Failure> {
   claim every arrangement: Arrangement {
     @failures.row(arrangement) == if_unfixed((old @failures).row(arrangement), @gates.links())
   }
+
+  claim result == (old self).fixed_by(@gates.links())
 
   links = @gates.links()
   var fixed = List<Failure>()
@@ -291,6 +325,9 @@ fn Fountain.judge(edit self, challenger: Name, links: [Link], row: Row) -> Verdi
 // Releases a known failure at every other beat, and `fresh` at the rest. Neither earns points, and
 // a fresh row that fails is left for a challenger to find.
 pub fn Fountain.beat(edit self, fresh: Row) {
+  // Nobody is paid for a beat, or for a failure that its wear happens to fix.
+  claim identical(@players, old @players) and identical(@payments, old @payments)
+
   if @is_failures_turn and @next_to_return() is some((arrangement, failure)) {
     @last_returned = arrangement
     @is_failures_turn = false

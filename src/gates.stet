@@ -79,9 +79,13 @@ pub fn Gates.idle_links(self) -> List<Link> {
   @all.filter(gate => gate.is_idle()).map(gate => gate.link)
 }
 
+pub spec fn Gates.has_room_for(self, link: Link) -> Bool {
+  not @all.any(gate => share_a_tube(gate.link, link))
+}
+
 pub fn Gates.build(edit self, link: Link, builder: Name?) {
   // A gate can be built exactly when both of its tubes are free at that height.
-  claim fails == (old @all).any(gate => share_a_tube(gate.link, link))
+  claim succeeds == (old self).has_room_for(link)
 
   // It starts with fifty swaps, and as far from idle as it can be.
   spec new_gate = Gate { link, builder, swaps_left: 50, rows_since_swap: 0 }
