@@ -102,6 +102,8 @@ pub proof fn a_new_fountain_knows_only_failures() { claim Fountain.new().knows_o
 // ## Players
 
 pub fn Fountain.sign_up(edit self, name: Name, key_hash: KeyHash) {
+  claim @has_same_turn(old self)
+
   if @players.has(name) { fail Refusal.name_taken }
   if @players.size() >= max_players { fail Refusal.no_more_names }
   @players.insert(name, Player { key_hash })
@@ -142,6 +144,7 @@ pub data Progress { wrong_before: Size, wrong_after: Size, fixes: Fixes }
 
 pub fn Fountain.build(edit self, builder: Name, link: Link) -> Progress {
   claim if succeeds { @has_paid_for_fixes(builder, result.fixes, old self) }
+  claim @has_same_turn(old self)
 
   // The gate is the builder's, and building it wears no other.
   claim succeeds == (old @gates).has_room_for(link)
@@ -158,6 +161,7 @@ pub fn Fountain.build(edit self, builder: Name, link: Link) -> Progress {
 
 pub fn Fountain.remove(edit self, builder: Name, link: Link) -> Progress {
   claim if succeeds { @has_paid_for_fixes(builder, result.fixes, old self) }
+  claim @has_same_turn(old self)
 
   // Only the player's own gate or an idle one can go, and the rest are left as they were.
   claim succeeds
@@ -279,6 +283,7 @@ pub fn Fountain.challenge(edit self, challenger: Name, row: Row) -> Judgment {
   }
 
   claim @gates.follow(old @gates, row, :chosen)
+  claim @has_same_turn(old self)
 
   links = @gates.links()
   judgment = Judgment { links, verdict: @judge(challenger, links, row) }
@@ -328,6 +333,34 @@ pub fn Fountain.beat(edit self, fresh: Row) {
   // Nobody is paid for a beat, or for a failure that its wear happens to fix.
   claim identical(@players, old @players) and identical(@payments, old @payments)
 
+  // If any failure is known, one returns at this beat or the next, and never at both.
+  spec is_return = old @is_failures_turn and (old @failures).size() > 0
+  claim @is_failures_turn == not is_return
+
+  // It's the first in line, and it counts as a chosen row. Only the fresh row counts as fresh.
+  claim if is_return {
+    (old self).is_first_in_line(@last_returned)
+      and (old @failures).row(@last_returned) is some(failure)
+      and @gates.follow(old @gates, failure.row, :chosen)
+  } else {
+    @last_returned == old @last_returned and @gates.follow(old @gates, fresh, :fresh)
+  }
+
+  // Nothing returns twice while another failure waits. The one that returns goes behind every
+  // other, and no arrangement, known or not, ever gets ahead of a failure that's waiting.
+  claim every waiting: Arrangement {
+    if is_return and (old @failures).row(waiting) is not none and waiting != @last_returned {
+      @is_ahead(waiting, @last_returned) and every other: Arrangement {
+        if @is_ahead(other, waiting) { (old self).is_ahead(other, waiting) }
+      }
+    }
+  }
+
+  // A beat makes no failure known.
+  claim every arrangement: Arrangement {
+    if (old @failures).row(arrangement) is none { @failures.row(arrangement) is none }
+  }
+
   if @is_failures_turn and @next_to_return() is some((arrangement, failure)) {
     @last_returned = arrangement
     @is_failures_turn = false
@@ -340,9 +373,32 @@ pub fn Fountain.beat(edit self, fresh: Row) {
   }
 }
 
+// Whether `a` comes before `b`, counting upward from the last failure to return and then round.
+spec fn Fountain.is_ahead(self, a: Arrangement, b: Arrangement) -> Bool {
+  last = @last_returned
+  last < a < b or b <= last < a or a < b <= last
+}
+
+spec fn Fountain.is_first_in_line(self, arrangement: Arrangement) -> Bool {
+  every other: Arrangement {
+    if @failures.row(other) is not none { not @is_ahead(other, arrangement) }
+  }
+}
+
+// Whether the line of failures, and whose beat is next, are as they were `before`.
+spec fn Fountain.has_same_turn(self, before: Fountain) -> Bool {
+  @last_returned == before.last_returned and @is_failures_turn == before.is_failures_turn
+}
+
 // The failures go round in the order of their numbers, so new ones can't keep an old one waiting
 // for more than a lap.
 fn Fountain.next_to_return(self) -> (Arrangement, Failure)? {
+  claim match result {
+    some((arrangement, failure)) =>
+      @failures.row(arrangement) == failure and @is_first_in_line(arrangement)
+    none => @failures.size() == 0
+  }
+
   var later = @failures.all().after(@last_returned), from_start = @failures.all()
   row = try (later.next() else from_start.next())
   (row.key(), row.value())
