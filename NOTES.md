@@ -5,6 +5,9 @@
   `20 10 30 40 50 60` is the same failure as `2 1 3 4 5 6`. It's known to everyone until it's fixed.
   Gates wear out, so a fixed arrangement can fail again. It then pays a new finder, but never a
   player whom it has paid before. If it were known for good, the game would end after 719 finds.
+- **Is a failure fixed when its row is, or its arrangement?** Here it's the row that was released.
+  They differ only if it has equal numbers: a gate from A to F fixes `9 0 0 0 0 0`, though
+  `6 1 2 3 4 5` still fails, and that can then be found by someone else.
 - **How long does a row take to rise?** Here it takes no time: it's released, judged and paid for in
   one step, and then drawn height by height. So no gate can change under a rising row.
 - **Who may take a gate out?** The spec doesn't say. Here its builder may, and anyone may once it's

@@ -107,3 +107,53 @@ test "failures take turns at every other beat, until they're fixed" {
   _ = state.build("ann", Link { height: 1, left: 0, right: 1 })
   for _ in 0..3 { expect state.returned_at_beat() is none }
 }
+
+// Runs a failure's beat and the fresh row's after it, and returns that failure's number.
+fn Fountain.next_return(edit self) -> Int {
+  arrangement = @returned_at_beat() else panic("no failure returned")
+  expect @returned_at_beat() is none
+  Int(arrangement)
+}
+
+test "failures that are found or fixed during a lap don't make another miss its turn" {
+  var state = with_players()
+  for row in [Row([1, 3, 2, 4, 5, 6]), [2, 1, 3, 4, 5, 6], [6, 5, 4, 3, 2, 1]] {
+    _ = state.challenge("bo", row)
+  }
+
+  expect state.next_return() == 132456
+
+  // One is found behind the last to return, and one ahead of it.
+  _ = state.challenge("bo", [1, 2, 3, 4, 6, 5])
+  _ = state.challenge("bo", [3, 2, 1, 4, 5, 6])
+  expect state.next_return() == 213456
+
+  // The last to return is fixed, and then it breaks and is found again.
+  gate = Link { height: 1, left: 0, right: 1 }
+  _ = state.build("ann", gate)
+  expect state.next_return() == 321456
+  _ = state.remove("ann", gate)
+  _ = state.challenge("bo", [2, 1, 3, 4, 5, 6])
+
+  expect List.filled_by(6, _ => state.next_return())
+    == [654321, 123465, 132456, 213456, 321456, 654321]
+}
+
+test "with all 719 failures known, each returns once in a lap" {
+  var state = with_players()
+  for row in arrangements.all_rows { _ = state.challenge("bo", row) }
+  every_failure = arrangements.all_rows.map(row => Int(arrangements.of(row))).sorted()[1..]
+  for _ in 0..2 {
+    expect List.filled_by(719, _ => state.next_return()) == every_failure
+  }
+}
+
+test "a failure with equal numbers is fixed once its own row comes out in order" {
+  var state = with_players()
+  expect state.challenge("bo", [9, 0, 0, 0, 0, 0]).verdict == :found(1)
+  expect state.challenge("ann", [6, 1, 2, 3, 4, 5]).verdict == :known("bo")
+  expect state.build("ann", Link { height: 1, left: 0, right: 5 }).fixes.count == 1
+
+  // The arrangement still fails without the ties, but doesn't pay its first finder again.
+  expect state.challenge("bo", [6, 1, 2, 3, 4, 5]).verdict == :found_again
+}

@@ -306,6 +306,23 @@ test "the fountain runs while someone is connected, and rests when everyone has 
   })
 }
 
+test "a restart doesn't send the failures back to the start of their lap" {
+  with_beat("1m", () => {
+    _ = join("ann")
+    for row in ["1 6 2 3 4 5", "1 2 4 5 6 3"] { _ = challenge("ann", row) }
+    for expected in [124563, 162345, 124563] {
+      connect("watcher")
+      _ = send("watcher", "watch")
+      wait(2m)
+      expect listen("watcher").filter(line => line.ends_with(" returns:"))
+        == ["* Failure {expected} returns:"]
+      power_loss()
+      close("watcher")
+      start([])
+    }
+  })
+}
+
 test "a gate that never swaps is highlighted, and then anyone can clear it away" {
   with_beat("10s", () => {
     for name in ["ann", "bo"] { _ = join(name) }

@@ -12,6 +12,8 @@ type Model {
   known: List<Known> = [],
   paid: List<(Text, Row)> = [],
   points: Map<Text, Int> = Map(),
+  last_number: Text = "",
+  has_just_returned: Bool = false,
 }
 
 // Returns the row at the surface, and the gates that swapped.
@@ -31,6 +33,11 @@ fn Model.gets_wrong(self, row: Row) -> Bool { @rise(row).0[..] != row.sorted() }
 
 // The tubes, from that of the smallest number to that of the largest. The sort is stable.
 fn order(row: Row) -> List<Int> { [0, 1, 2, 3, 4, 5].sorted_by(tube => row[tube]) }
+
+// A failure's number, as its six digits.
+fn number(row: Row) -> Text {
+  [0, 1, 2, 3, 4, 5].map(tube => "{(order(row).find(tube) else panic("no place")) + 1}").join("")
+}
 
 const every_order: List<Row> = list_every_order()
 
@@ -101,6 +108,16 @@ fn Model.judge(edit self, name: Str, row: Row) -> Verdict {
   :found(worth)
 }
 
+// Returns the failure that comes back at this beat, if it isn't the turn of a fresh row.
+fn Model.take_turn(edit self) -> Row? {
+  @has_just_returned = not @has_just_returned and not @known.is_empty()
+  if not @has_just_returned { return none }
+  rows = @known.map(failure => failure.row).sorted_by(row => number(row))
+  row = rows.first_where(row => number(row) > @last_number) else rows[0]
+  @last_number = number(row)
+  row
+}
+
 type Who = ann | bo
 type Repeats = Int where 1 <= it <= 60
 
@@ -156,14 +173,15 @@ fn take_step(edit state: Fountain, edit model: Model, step: Step) {
   }
 }
 
-// The model leaves it to the fountain which known failure returns when.
 fn take_beat(edit state: Fountain, edit model: Model, fresh: Row) {
   seen = state.news.count
+  links = model.gates.map(gate => gate.link)
   state.beat(fresh)
-  if state.news.since(seen)[0] is :returned(row, _) {
-    expect model.known.any(failure => failure.row == row)
+  if model.take_turn() is some(row) {
+    expect state.news.since(seen)[0] == :returned(row, links)
     model.wear(row, is_fresh: false)
   } else {
+    expect state.news.since(seen)[0] == :rose(fresh, links)
     model.wear(fresh, is_fresh: true)
   }
 }
