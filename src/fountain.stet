@@ -102,6 +102,13 @@ pub proof fn a_new_fountain_knows_only_failures() { claim Fountain.new().knows_o
 // ## Players
 
 pub fn Fountain.sign_up(edit self, name: Name, key_hash: KeyHash) {
+  // Anyone can have a name that's free, while there's room, and nobody can have one that's taken.
+  claim succeeds == ((old @players).row(name) is none and (old @players).size() < 100_000)
+  claim if succeeds {
+    @players.row(name) == Player { key_hash, points: 0 }
+      and @players.differs_only_at(old @players, name)
+  }
+
   claim @has_same_turn(old self)
 
   if @players.has(name) { fail Refusal.name_taken }
@@ -111,6 +118,9 @@ pub fn Fountain.sign_up(edit self, name: Name, key_hash: KeyHash) {
 }
 
 pub fn Fountain.recognizes(self, name: Name, key: Str) -> Bool {
+  // A name is recognized by a key with the hash that it signed up with, and by no other.
+  claim result == (@players.row(name)?.key_hash == players.hash_key(key))
+
   @players.get(name) is some(player) and player.has_key(key)
 }
 

@@ -7,9 +7,14 @@ import system
 import tasks
 import server/listener
 import server/saved_state
-import ./fountain { database }
+import ./fountain { Fountain, database }
 import ./pump { Crowd, Headcount }
 import ./talk
+
+// Session.run proves whose name a move is made under, so there must be no way round it.
+claim never uses Fountain.build except [talk.Session.run]
+claim never uses Fountain.remove except [talk.Session.run]
+claim never uses Fountain.challenge except [talk.Session.run]
 
 type Beat = Duration where it >= 10ms, "has to be at least 10ms"
 

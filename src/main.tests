@@ -1,8 +1,10 @@
 // These tests run the real main on a simulated network, disk and clock.
+import codec
 import tasks
 import server/scenarios {
   checkpoint, close, wait, power_loss, send_sigterm, set_disk_fault, start, write_bytes,
 }
+import ./players
 
 with scenarios
 
@@ -78,6 +80,36 @@ test "only the right key gets a name back, even after a power failure" {
 
     connect("owner")
     expect send("owner", ann_returns) == "Welcome back, ann."
+  })
+}
+
+test "asking for someone else's name leaves a connection with the name it had" {
+  with_server(() => {
+    for name in ["ann", "bo"] { _ = join(name) }
+    _ = send("ann", "build 8 a b")
+    connect("visitor")
+    for thief in ["visitor", "bo"] {
+      expect send(thief, "join ann").starts_with("! That name is taken.")
+    }
+
+    expect send("visitor", "remove 8 a b") == "! You need a name for that. Try: join NAME"
+    expect send("bo", "remove 8 a b").starts_with("! Only its builder")
+  })
+}
+
+fn key_in(sign_in_line: Str) -> Text { sign_in_line.cut_last(' ').1 else panic("no key") }
+
+test "a key has 128 bits, and nothing close to it will do" {
+  with_server(() => {
+    key = key_in(join("ann"))
+    expect codec.from_hex(key)?.size == 16
+
+    near_misses: List<Text> = [key[..31], key[1..], "{key}0", codec.hex(players.hash_key(key))]
+    for line in near_misses.map(guess => "join ann {guess}") + ["join nobody {key}"] {
+      connect(line)
+      reply = write_bytes(line, "{line}\nbuild 8 a b\n", 1s)
+      expect reply.bytes() == "! That name and key don't match. Goodbye.\n" and reply.is_closed()
+    }
   })
 }
 

@@ -21,4 +21,8 @@ pub fn new_key() -> Text { codec.hex(Random.bytes(16)) }
 
 pub fn hash_key(key: Str) -> KeyHash { sha256.sha256(key) }
 
-pub fn Player.has_key(self, key: Str) -> Bool { sha256.constant_time_eq(@key_hash, hash_key(key)) }
+pub fn Player.has_key(self, key: Str) -> Bool {
+  claim result == (@key_hash == sha256.sha256(key))
+
+  sha256.constant_time_eq(@key_hash, hash_key(key))
+}

@@ -5,7 +5,7 @@ import server/auth_throttle
 import server/listener
 import server/rate { Rate }
 import ./bulletins { Audience }
-import ./fountain { database, save }
+import ./fountain { Fountain, Judgment, Progress, database, save }
 import ./pace
 import ./players { Name }
 import ./protocol { Command }
@@ -36,6 +36,8 @@ type Session {
   has_sent_command: Bool = false,
   is_over: Bool = false,
 }
+  // Only joining changes a connection's name. The methods that lead to it have claims of their own.
+  claim every method except [answer, run, sign_up, sign_in] { @player == old @player }
 
 pub fn handle_connection(edit connection: listener.Connection) {
   _visit = Crowd.arrive()
@@ -85,6 +87,8 @@ pub fn send_goodbye(socket: net.Conn, reason: listener.EndReason) {
 }
 
 fn Session.answer(edit self, line: [u8], socket: net.Conn) -> Text {
+  claim @player == old @player or Session.sign_up returned _ or Session.sign_in returned _
+
   @run(protocol.parse(line), socket) catch e {
     match e {
       Refusal(reason) => @refuse(reason)
@@ -113,6 +117,23 @@ fn Session.refuse(edit self, reason: Refusal) -> Text {
 }
 
 fn Session.run(edit self, command: Command, socket: net.Conn) -> Text {
+  // A move is made under the name that this connection has joined with, and is the one asked for.
+  claim before Fountain.build(_, name, link) { name == old @player and command == :build(link) }
+  claim before Fountain.remove(_, name, link) { name == old @player and command == :remove(link) }
+  claim before Fountain.challenge(_, name, row) {
+    name == old @player and command == :challenge(row)
+  }
+
+  claim match command {
+    :sign_up(name) if succeeds => @player == name and Session.sign_up returned _
+    :sign_in(name, _) if succeeds => @player == name and Session.sign_in returned _
+    else => @player == old @player
+  }
+
+  // A player is only told what a move earned once it has been saved.
+  claim before reports.rebuilt(_, _, told) { last save<Progress> returned saved and saved == told }
+  claim before reports.challenged(_, told) { last save<Judgment> returned saved and saved == told }
+
   @has_sent_command = true
   match command {
     :help => protocol.help
@@ -158,6 +179,18 @@ fn Session.take_turn(self, limit: Rate) -> Name {
 }
 
 fn Session.sign_up(edit self, name: Name) -> Text {
+  // The name is only the connection's once it has been saved as a new one.
+  claim if fails { @player == old @player }
+  claim if succeeds {
+    @player == name
+      and save returned _
+      and any Fountain.sign_up(_, saved, _) returned _ { saved == name }
+  }
+
+  claim before Fountain.sign_up(_, _, key_hash) {
+    any players.new_key() returned key { key_hash == players.hash_key(key) }
+  }
+
   pace.keep_to(pace.sign_ups, "{@address_key}")
   key = players.new_key()
   save(state => state.sign_up(name, players.hash_key(key)))
@@ -166,6 +199,13 @@ fn Session.sign_up(edit self, name: Name) -> Text {
 }
 
 fn Session.sign_in(edit self, name: Name, key: Str, socket: net.Conn) -> Text {
+  // The name is only the connection's if the fountain has recognized it by this key.
+  claim if fails { @player == old @player }
+  claim if succeeds {
+    @player == name
+      and any Fountain.recognizes(_, asked, given) returned true { asked == name and given == key }
+  }
+
   outcome = auth_throttle.attempt(auth_throttle.from_conn(socket), () => {
     if database.state().recognizes(name, key) { some(name) } else { none }
   })
