@@ -1,5 +1,7 @@
 // The fountain's saved state, and the moves that change it. Nothing here waits. Each move edits a
 // draft, which is thrown away if the move is refused.
+part secrecy
+
 import server/rules
 import server/saved_state
 import server/store
@@ -134,8 +136,9 @@ spec fn Fountain.has_paid_only(self, name: Name, points: Int, before: Fountain) 
 }
 
 // The players with the most points, best first, and by name where they tie.
-pub fn Fountain.leaders(self, count: Size) -> List<(Name, Player)> {
-  @players.all_by(it => it.points).limit(count).to_list()
+pub fn Fountain.leaders(self, count: Size) -> List<(Name, Points)> {
+  best = @players.all_by(it => it.points).limit(count).to_list()
+  best.map(((name, player)) => (name, player.points))
 }
 
 fn Fountain.pay(edit self, name: Name, points: Points) {

@@ -1,3 +1,5 @@
+import ./bulletins
+
 // ## The rules on every change
 // These tests break each rule on purpose, which the moves never do.
 
@@ -156,4 +158,29 @@ test "a failure with equal numbers is fixed once its own row comes out in order"
 
   // The arrangement still fails without the ties, but doesn't pay its first finder again.
   expect state.challenge("bo", [6, 1, 2, 3, 4, 5]).verdict == :found_again
+}
+
+// ## Keys
+
+// Plays a short game that ends with a tie, and returns all that others could be shown of it.
+fn seen_by_others(ann_key: Str, bo_key: Str) -> List<Text> {
+  var state = Fountain()
+  for (name, key) in [("ann", ann_key), ("bo", bo_key), ("cy", "own")] {
+    state.sign_up(name, players.hash_key(key))
+  }
+
+  var seen: List<Text> = [reports.scores(state, none)]
+  for (name, row) in [("ann", wrong_row), ("bo", [1, 2, 4, 5, 6, 3]), ("cy", wrong_row)] {
+    seen.push(reports.challenged(row, state.challenge(name, row)))
+  }
+
+  seen.push(reports.rebuilt("Built", its_fix, state.build("cy", its_fix)))
+  state.beat(wrong_row)
+  seen.push(reports.scores(state, "cy"))
+  seen.push(bulletins.since(state.news, 0, bulletins.Audience { player: none, is_watching: true }))
+  seen
+}
+
+test "scores, news and the replies to moves don't depend on keys" (ann_key: Text, bo_key: Text) {
+  expect seen_by_others(ann_key, bo_key) == seen_by_others("a", "b")
 }

@@ -113,6 +113,30 @@ test "a key has 128 bits, and nothing close to it will do" {
   })
 }
 
+test "a key goes to its owner alone, and never to the disk or the log" {
+  with_server(() => {
+    since = checkpoint()
+    connect("watcher")
+    _ = send("watcher", "watch")
+    ann_returns = join("ann")
+    _ = challenge("ann", "1 6 2 3 4 5")
+    for line in [ann_returns, ann_returns.replace("join ann", "join bo"), "{ann_returns} extra"] {
+      connect(line)
+      _ = send(line, line)
+    }
+
+    key = key_in(ann_returns)
+    seen = exchange("watcher", "look\nfailures\nreplay 162345\nscores\njoin ann\njoin ann x\n")
+    expect seen.has("* ann joined.") and seen.last() == "! That name and key don't match. Goodbye."
+    for secret in [key, codec.hex(players.hash_key(key))] {
+      expect not seen.join("\n").contains(secret) and since.places_reached(secret) == []
+    }
+
+    expect scenarios.count_writes_containing("ann") > 0
+    expect scenarios.count_writes_containing(key) == 0
+  })
+}
+
 test "when several visitors ask for a name at once, only one gets it" {
   with_server(() => {
     replies = simulate(only: [], () => tasks.map_index(3, i => {

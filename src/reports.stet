@@ -65,8 +65,8 @@ pub fn replay(state: Fountain, arrangement: Arrangement) -> Text {
 }
 
 pub fn scores(state: Fountain, reader: Name?) -> Text {
-  var lines = state.leaders(max_leaders)
-    .map(((name, player)) => { "{"{player.points}".pad_start(6)}  {name}" })
+  var lines =
+    state.leaders(max_leaders).map(((name, points)) => { "{"{points}".pad_start(6)}  {name}" })
 
   if lines.is_empty() { return "Nobody has joined yet." }
   if reader is some(name) and state.points(name) is some(points) {
