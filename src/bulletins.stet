@@ -84,3 +84,5 @@ test "a connection that has fallen behind is told what it missed" {
   text = since(latest, 1, Audience { player: none, is_watching: false })
   expect text == "* You fell behind, and missed 2 events.\n{"* Gate 3 A D wore out!\n".repeat(200)}"
 }
+
+expect describe(:fixed_by_wear(2), is_watching: false) == "That happened to fix 2 failures."

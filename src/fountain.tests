@@ -160,6 +160,16 @@ test "a failure with equal numbers is fixed once its own row comes out in order"
   expect state.challenge("bo", [6, 1, 2, 3, 4, 5]).verdict == :found_again
 }
 
+// ## Scores
+
+test "scores shows the ten best, with ties in order of name" {
+  var state = Fountain()
+  for name in "l k j i h g f e d c b a".words() { state.sign_up(name, [0; 32]) }
+  _ = state.challenge("l", wrong_row)
+  expect reports.scores(state, "k").lines().map(line => line.trim()).join(", ")
+    == "2  l, 0  a, 0  b, 0  c, 0  d, 0  e, 0  f, 0  g, 0  h, 0  i, You have 0 points."
+}
+
 // ## Keys
 
 // Plays a short game that ends with a tie, and returns all that others could be shown of it.

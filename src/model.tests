@@ -2,6 +2,7 @@
 // rules in words and calls none of the game's code.
 import random
 import ./fountain { Fountain, Verdict }
+import ./news { Event }
 import ./tubes { Link, Row }
 
 data ModelGate { link: Link, builder: Text?, swaps: Int = 0, unused_rows: Int = 0 }
@@ -79,18 +80,26 @@ fn Model.remove(edit self, name: Str, index: Int) -> Bool {
   true
 }
 
-fn Model.wear(edit self, row: Row, is_fresh: Bool) {
+// Returns the news of what the row did to the gates.
+fn Model.wear(edit self, row: Row, is_fresh: Bool) -> List<Event> {
   swapped = @rise(row).1
+  var events = List<Event>()
   for edit gate in @gates {
     if is_fresh { gate.unused_rows += 1 }
     if swapped.has(gate.link) {
       gate.swaps += 1
       gate.unused_rows = 0
     }
+
+    if is_fresh and gate.unused_rows == 20 { events.push(:went_idle(gate.link)) }
   }
 
+  for gate in @gates.filter(gate => gate.swaps == 50) { events.push(:wore_out(gate.link)) }
   @gates.retain(gate => gate.swaps < 50)
+  known_before = @known.size
   @close_fixed(none)
+  if @known.size < known_before { events.push(:fixed_by_wear(known_before - @known.size)) }
+  events
 }
 
 fn Model.judge(edit self, name: Str, row: Row) -> Verdict {
@@ -164,8 +173,9 @@ fn take_step(edit state: Fountain, edit model: Model, step: Step) {
       expect was_removed == model.remove(who.name, index)
     }
     :challenge(who, row) => {
+      seen = state.news.count
       expect state.challenge(who.name, row).verdict == model.judge(who.name, row)
-      model.wear(row, is_fresh: false)
+      expect state.news.since(seen + 1) == model.wear(row, is_fresh: false)
     }
     :challenge_favorite(who, favorite) =>
       take_step(edit state, edit model, :challenge(who, favorite.row))
@@ -179,10 +189,10 @@ fn take_beat(edit state: Fountain, edit model: Model, fresh: Row) {
   state.beat(fresh)
   if model.take_turn() is some(row) {
     expect state.news.since(seen)[0] == :returned(row, links)
-    model.wear(row, is_fresh: false)
+    expect state.news.since(seen + 1) == model.wear(row, is_fresh: false)
   } else {
     expect state.news.since(seen)[0] == :rose(fresh, links)
-    model.wear(fresh, is_fresh: true)
+    expect state.news.since(seen + 1) == model.wear(fresh, is_fresh: true)
   }
 }
 

@@ -1,6 +1,7 @@
 // Releases the fountain's own rows, one at each beat. It rests while nobody is connected, so that
 // the gates don't wear away overnight.
 import tasks
+import ./arrangements
 import ./fountain { save }
 import ./tubes { Row }
 
@@ -34,4 +35,11 @@ fn random_row() -> Row {
   var row: Row = [0; tubes.tube_count]
   for edit bubble in row { bubble = Random.below(tubes.max_bubble + 1) }
   row
+}
+
+// Rows with little variety would leave useful gates idle, and so open to removal.
+test "fresh rows have every number in every tube, and every arrangement" {
+  rows = List.filled_by(20_000, _ => random_row())
+  expect Set.of(rows.map(row => arrangements.of(row))).size == 720
+  for tube in 0..tubes.tube_count { expect Set.of(rows.map(row => row[tube])).size == 100 }
 }
