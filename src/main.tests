@@ -301,6 +301,37 @@ test "a fixed failure that comes back pays a new finder, but not its old one" {
   })
 }
 
+test "whatever fails, a fix and its pay are saved together, and kept if they were confirmed" {
+  with_server(() => {
+    ann_returns = join("ann")
+    _ = join("bo")
+    _ = challenge("bo", "1 6 2 3 4 5")
+    first = simulate(() => send("ann", "build 1 b d"))
+
+    connect("again")
+    expect send("again", ann_returns) == "Welcome back, ann."
+    second = send("again", "build 1 b d")
+    if first.starts_with("Built") { expect second.starts_with("! One of those tubes") }
+    expect send("again", "scores") == "     2  ann\n     2  bo\nYou have 2 points."
+    expect send("again", "failures") == "No failure is known. Can you find one?"
+  })
+}
+
+test "a power failure doesn't let an arrangement pay its finder again" {
+  with_server(() => {
+    ann_returns = join("ann")
+    _ = challenge("ann", "1 6 2 3 4 5")
+    for command in ["build 1 b d", "remove 1 b d"] { _ = send("ann", command) }
+    power_loss()
+    start([])
+
+    connect("again")
+    _ = send("again", ann_returns)
+    expect challenge("again", "10 60 20 30 40 50")
+      == "Failure 162345 is back, but you've been paid for it before. No points."
+  })
+}
+
 test "a challenge that races a fix is judged wholly before it or wholly after it" {
   with_server(() => {
     for name in ["ann", "bo"] { _ = join(name) }
@@ -376,6 +407,21 @@ test "a restart doesn't send the failures back to the start of their lap" {
       close("watcher")
       start([])
     }
+  })
+}
+
+test "a failure that couldn't return while the disk was full does once there's room" {
+  with_beat("1m", () => {
+    _ = join("ann")
+    _ = challenge("ann", "1 6 2 3 4 5")
+    _ = send("ann", "watch")
+    set_disk_fault(:full)
+    wait(3m)
+    expect listen("ann") == []
+
+    set_disk_fault(:ok)
+    wait(1m)
+    expect listen("ann").first() == "* Failure 162345 returns:"
   })
 }
 
