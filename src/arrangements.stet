@@ -30,6 +30,8 @@ pub fn of(row: Row) -> Arrangement {
 }
 
 fn place(row: Row, tube: Tube) -> Int {
+  claim 1 <= result <= tube_count
+
   row.count(other => other < row[tube]) + row[..=tube].count(other => other == row[tube])
 }
 
@@ -40,6 +42,37 @@ pub proof fn renumbering_changes_nothing(a: Row, b: Row) {
   }
 
   claim of(a) == of(b)
+}
+
+// And a new failure is never refused as a known one whose numbers are in another order.
+pub proof fn one_arrangement_is_one_order(a: Row, b: Row) {
+  require of(a) == of(b)
+
+  claim every j in 0..tube_count {
+    every i in 0..j { (a[i] <= a[j]) == (b[i] <= b[j]) }
+  }
+
+  prove every tube in 0..tube_count { place(a, tube) == place(b, tube) }
+
+  places_keep_order(a)
+  places_keep_order(b)
+}
+
+proof fn places_keep_order(row: Row) {
+  claim every j in 0..tube_count {
+    every i in 0..j { (row[i] <= row[j]) == (place(row, i) < place(row, j)) }
+  } by {
+    pair_keeps_order(row, i, j)
+  }
+}
+
+proof fn pair_keeps_order(row: Row, left: Tube, right: Tube) {
+  require left < right
+
+  claim (row[left] <= row[right]) == (place(row, left) < place(row, right)) by {
+    cases left
+    cases right
+  }
 }
 
 // How many of the 720 arrangements these gates get wrong.
