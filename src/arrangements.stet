@@ -52,8 +52,6 @@ pub proof fn one_arrangement_is_one_order(a: Row, b: Row) {
     every i in 0..j { (a[i] <= a[j]) == (b[i] <= b[j]) }
   }
 
-  prove every tube in 0..tube_count { place(a, tube) == place(b, tube) }
-
   places_keep_order(a)
   places_keep_order(b)
 }
