@@ -111,7 +111,7 @@ pub fn Fountain.sign_up(edit self, name: Name, key_hash: KeyHash) {
       and @players.differs_only_at(old @players, name)
   }
 
-  claim @has_same_turn(old self)
+  claim identical(@gates, old @gates) and @has_same_turn(old self)
 
   if @players.has(name) { fail Refusal.name_taken }
   if @players.size() >= max_players { fail Refusal.no_more_names }
