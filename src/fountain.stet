@@ -46,6 +46,8 @@ pub const database = saved_state.Database<Fountain>.new()
 
 // Makes a move as one change, and waits until it's on disk.
 pub fn save<T: Copy + Owned>(move: pure fn(edit Fountain) -> T fails Refusal uses nothing) -> T {
+  claim if succeeds { saved_state.Database.change returned _ }
+
   database.change(rules.no_caller(), (state, _) => move(edit state))
 }
 
