@@ -19,9 +19,12 @@
 2. No tube belongs to two gates at the same height.
 3. My challenge is judged against the gates in place at its release.
 4. A challenge only earns points if it comes out wrong, and an already known failure earns nothing.
+   No arrangement pays the same finder twice.
 5. A failure keeps returning until it's fixed, and no longer.
 6. A gate wears only when it swaps, and nobody else can take mine out unless it's idle.
 7. Nobody else can play under my name, and the points that I've been told of are never lost.
+8. A builder earns exactly the worth of the other players' failures that their move fixed.
+9. My key is shown to nobody but me, and is never saved or logged.
 
 ## Other rules
 - A new fountain starts with ten of the twelve gates that would sort every row. They have no builder.

@@ -52,22 +52,56 @@ A line that begins with `*` is news, and one that begins with `!` is a refusal. 
 smaller rules.
 
 ## What's proved
-- Every row reaches the surface with exactly the numbers it started with.
+**Rows and gates**
+- Every row reaches the surface with exactly the numbers it started with. It meets every gate in
+  place, from the bottom up, and each sends the smaller number left.
 - No tube belongs to two gates at the same height, and a gate can always be built where both of its
   tubes are free.
+- A gate starts with 50 swaps. Each challenge and beat wears it by one if it swaps there, and
+  nothing else wears it.
+- Only the random rows count toward the 20 that make a gate idle, and any swap starts that count
+  again. That those rows are varied is only tested.
+- A gate can be removed exactly when it's the player's own or idle, and no other is touched.
+
+**Points**
 - A challenge is judged against the gates in place at its release. It's paid exactly when it comes
-  out wrong, isn't known and hasn't paid that player before. A wrong row becomes known, and
-  changing its numbers while keeping their order doesn't make it new.
-- The check that follows a change to the gates closes exactly the failures that now come out in
-  order. That every such change is followed by it is only tested.
-- A gate can be removed exactly when it's the player's own or idle, and no other goes with it.
-- A gate sends the smaller number left, and wears by one for each swap and never otherwise. That a
-  row meets the gates from the bottom up, and working out which of them swapped, are only tested.
+  out wrong, isn't known and hasn't paid that player before. Only the challenger is paid, and the
+  payment stays on record. How much a failure is worth is only tested.
+- Changing a row's numbers while keeping their order doesn't make it a new failure, and rows in
+  different orders are never the same one. Equal numbers count from left to right.
+- A build or a removal pays its builder, and nobody else, exactly the worth of other players'
+  failures that it fixed. A beat pays nobody, and nor does a fix by wear.
+- No change takes points away, and a move's reward is only reported once the store has saved it.
+  That the store keeps it through a crash is only tested.
 
-Three rules are checked on every change, and nothing is saved if one is broken: a name stays with
-its first key, points are never taken away, and a failure stays known until it's fixed.
+**Failures**
+- A challenge's wrong row becomes known, unless that row wears out a gate and so fixes itself. It
+  stays known, with its finder and worth, until it's fixed.
+- After every change, each known failure is one that the present gates get wrong. This is proved
+  from a new fountain on, and nothing checks it of a saved one.
+- While any failure is known, every other beat releases one. They go in the order of their numbers,
+  and none returns twice while another waits, whatever is found or fixed meanwhile. That the beats
+  keep coming, and that watchers are shown the right row, are only tested.
 
-The rest is only tested. Whole games are compared with a plain model, which covers the amounts
-paid, wear and idleness. The real server is run on a simulated network and disk, for signing in,
-pictures, returns, news, pace, races, and points that survive a crash. A script has the built
-server pay for all 719 failures in front of 500 watchers.
+**Names**
+- A name stays with its first key. A command only gives its connection a name by saving it as a new
+  one, or with a key that has the right SHA-256 hash, and each move is made under that name. That a
+  new connection has no name, and that keys are long and differ, are only tested.
+- What `look`, `failures` and `replay` show doesn't depend on anyone's key. For `scores`, the news,
+  the replies to moves, the log and the disk, it's only tested that no key is given away.
+
+The proofs are about calls that return, and take the store's tables on trust. They begin with a
+parsed command, and end before a result is put into words.
+
+Four of those rules are also checked on every change, and nothing is saved if one is broken: a name
+stays with its first key, points are never taken away, a failure stays as found until it's fixed,
+and a payment stays on record.
+
+## What's only tested
+Whole games are compared with a plain model, which covers the amounts paid, wear, idleness, their
+news, and which row each beat releases. The real server is run on a simulated network and disk, for
+parsing, signing in, pictures, returns, news, pace, races, and points that survive a crash. A script
+has the built server pay for all 719 failures in front of 500 watchers.
+
+The limit on wrong keys isn't tested, since it spares local addresses and every test's client has
+one.
