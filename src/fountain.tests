@@ -150,14 +150,15 @@ test "with all 719 failures known, each returns once in a lap" {
   }
 }
 
-test "a failure with equal numbers is fixed once its own row comes out in order" {
+test "a failure with equal numbers isn't fixed while its arrangement still fails" {
   var state = with_players()
+  state.sign_up("cy", players.hash_key("cy"))
   expect state.challenge("bo", [9, 0, 0, 0, 0, 0]).verdict == :found(1)
-  expect state.challenge("ann", [6, 1, 2, 3, 4, 5]).verdict == :known("bo")
-  expect state.build("ann", Link { height: 1, left: 0, right: 5 }).fixes.count == 1
+  expect state.challenge("cy", [6, 1, 2, 3, 4, 5]).verdict == :known("bo")
 
-  // The arrangement still fails without the ties, but doesn't pay its first finder again.
-  expect state.challenge("bo", [6, 1, 2, 3, 4, 5]).verdict == :found_again
+  // This gate sorts bo's row, but not cy's.
+  expect state.build("ann", Link { height: 1, left: 0, right: 5 }).fixes == Fixes {}
+  expect state.challenge("cy", [6, 1, 2, 3, 4, 5]).verdict == :known("bo")
 }
 
 // ## Scores
