@@ -85,9 +85,10 @@ pub Fountain is saved_state.Stored {
     kept_payments = tx.keeps_rule("a payment stays on record", payments_are_kept)
     proved require kept_payments
 
-    // This one would have to raise every known failure, so it's proved and never run.
+    // These would have to raise too many rows, so they're proved and never run.
     if not tx.skips_proof {
       proved require if before.knows_only_failures() { after.knows_only_failures() }
+      proved require if before.knows_only_failures() { after.forgets_no_wrong_row(before) }
     }
   }
 }
@@ -97,6 +98,16 @@ spec fn Fountain.knows_only_failures(self) -> Bool {
   every arrangement: Arrangement {
     if @failures.row(arrangement) is some(failure) {
       arrangements.of(failure.row) == arrangement and not tubes.sorts(@gates.links(), failure.row)
+    }
+  }
+}
+
+// A row that would have been refused as a known failure `before` is still known, or else it comes
+// out in order. So no row can earn points again unless it has really been fixed in between.
+spec fn Fountain.forgets_no_wrong_row(self, before: Fountain) -> Bool {
+  every row: Row {
+    if before.failures.row(arrangements.of(row)) is not none {
+      @failures.row(arrangements.of(row)) is not none or tubes.sorts(@gates.links(), row)
     }
   }
 }
