@@ -5,9 +5,6 @@
   `20 10 30 40 50 60` is the same failure as `2 1 3 4 5 6`. It's known to everyone until it's fixed.
   Gates wear out, so a fixed arrangement can fail again. It then pays a new finder, but never a
   player whom it has paid before. If it were known for good, the game would end after 719 finds.
-- **Is a failure fixed when its row is, or its arrangement?** Here it's the row that was released.
-  They differ only if it has equal numbers: a gate from A to F fixes `9 0 0 0 0 0`, though
-  `6 1 2 3 4 5` still fails, and that can then be found by someone else.
 - **How long does a row take to rise?** Here it takes no time: it's released, judged and paid for in
   one step, and then drawn height by height. So no gate can change under a rising row.
 - **Who may take a gate out?** The spec doesn't say. Here its builder may, and anyone may once it's
@@ -20,7 +17,7 @@
 3. My challenge is judged against the gates in place at its release.
 4. A challenge only earns points if it comes out wrong, and an already known failure earns nothing.
    No arrangement pays the same finder twice.
-5. A failure keeps returning until it's fixed, and no longer.
+5. A failure keeps returning until every row with its arrangement comes out in order, and no longer.
 6. A gate wears only when it swaps, and nobody else can take mine out unless it's idle.
 7. Nobody else can play under my name, and the points that I've been told of are never lost.
 8. A builder earns exactly the worth of the other players' failures that their move fixed.
@@ -31,8 +28,10 @@
 - Equal numbers are allowed in a row. In its arrangement, they count from left to right.
 - A failure is worth 10 points if the gates got at most 36 arrangements wrong at its release, 5 for
   at most 120, 2 for at most 360, and otherwise 1.
-- A failure is fixed as soon as a gate is built, removed or worn out so that its row would come out
-  in order. Nobody is paid for a fix by wear.
+- A failure is fixed as soon as a gate is built, removed or worn out so that its arrangement would
+  come out in order. Nobody is paid for a fix by wear.
+- Equal numbers can hide a failure: a gate from A to F sorts `9 0 0 0 0 0`, but not `6 1 2 3 4 5`.
+  While they do, it's listed and returns with the numbers 1 to 6.
 - Failures return in the order of their numbers, round and round, so each waits at most one lap.
 - A random row that comes out wrong isn't a known failure. Watchers see it, and may claim it.
 - Every row wears the gates, including a challenge that earns nothing. A gate finishes its last swap.

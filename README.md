@@ -76,9 +76,9 @@ smaller rules.
 
 **Failures**
 - A challenge's wrong row becomes known, unless that row wears out a gate and so fixes itself. It
-  stays known, with its finder and worth, until it's fixed.
-- After every change, each known failure is one that the present gates get wrong. This is proved
-  from a new fountain on, and nothing checks it of a saved one.
+  stays known, with its finder and worth, until the gates sort every row that has its arrangement.
+- After every change, each known failure has a row that the present gates get wrong, and that's the
+  row that returns. This is proved from a new fountain on, and nothing checks it of a saved one.
 - While any failure is known, every other beat releases one. They go in the order of their numbers,
   and none returns twice while another waits, whatever is found or fixed meanwhile. That the beats
   keep coming, and that watchers are shown the right row, are only tested.

@@ -67,9 +67,63 @@ proof fn places_keep_order(row: Row) {
 proof fn pair_keeps_order(row: Row, left: Tube, right: Tube) {
   require left < right
 
-  claim (row[left] <= row[right]) == (place(row, left) < place(row, right)) by {
+  claim (row[left] <= row[right]) == (place(row, left) < place(row, right))
+      and place(row, left) != place(row, right) by {
     cases left
     cases right
+  }
+}
+
+// The row that has the same arrangement, and the numbers 1 to 6.
+pub fn without_ties(row: Row) -> Row {
+  claim every tube in 0..tube_count { result[tube] == place(row, tube) }
+  claim of(result) == of(row) by { places_are_their_own(row, result) }
+
+  var places: Row = [0; tube_count]
+  for tube in 0..tube_count { places[tube] = place(row, tube) }
+  places
+}
+
+proof fn places_are_their_own(row: Row, places: Row) {
+  require every tube in 0..tube_count { places[tube] == place(row, tube) }
+
+  claim every tube in 0..tube_count { place(places, tube) == place(row, tube) } by { cases tube }
+
+  prove every j in 0..tube_count {
+    every i in 0..j {
+      (row[i] <= row[j]) == (places[i] < places[j]) and places[i] != places[j]
+    }
+  } by {
+    pair_keeps_order(row, i, j)
+  }
+}
+
+// Whether these gates sort every row that's arranged as this one is. Equal numbers can hide a
+// mistake, so it isn't enough to try the row itself.
+pub fn sorts_all_like(links: [Link], row: Row) -> Bool {
+  claim every other: Row {
+    if tubes.are_apart(links) and result and of(other) == of(row) { tubes.sorts(links, other) }
+  } by {
+    ties_only_help(links, other)
+  }
+
+  tubes.sorts(links, without_ties(row))
+}
+
+// If a larger number surfaced left of a smaller one, then so would their places.
+proof fn ties_only_help(links: [Link], row: Row) {
+  require tubes.are_apart(links), tubes.surfaces_in_order(links, without_ties(row))
+
+  claim tubes.surfaces_in_order(links, row)
+
+  spec top = tubes.top_height + 1
+  prove every tube in 1..tube_count {
+    tubes.number_at(top, tube - 1, links, row) <= tubes.number_at(top, tube, links, row)
+  } by {
+    spec limit = tubes.number_at(top, tube, links, row)
+    spec count = row.count(number => number <= limit)
+    tubes.small_numbers_go_alike(top, tube, links, row, limit, without_ties(row), count)
+    tubes.small_numbers_go_alike(top, tube - 1, links, row, limit, without_ties(row), count)
   }
 }
 

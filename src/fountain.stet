@@ -17,6 +17,18 @@ const max_players = 100_000
 // A challenge that came out wrong, with the gates that it met.
 pub data Failure { row: Row, links: List<Link>, finder: Name, worth: Points }
 
+pub fn Failure.is_fixed_by(self, links: [Link]) -> Bool { arrangements.sorts_all_like(links, @row) }
+
+// The row that shows this failure with these gates. It's the one that was released, unless its
+// equal numbers now hide the mistake.
+pub fn Failure.row_for(self, links: [Link]) -> Row {
+  claim arrangements.of(result) == arrangements.of(@row)
+  claim if not @is_fixed_by(links) { not tubes.sorts(links, result) }
+  claim if not tubes.sorts(links, @row) { result == @row }
+
+  if tubes.sorts(links, @row) { arrangements.without_ties(@row) } else { @row }
+}
+
 data Ranking { points: store.Index<Int> }
 
 Ranking is store.Indexes<Name, Player> {
@@ -71,7 +83,7 @@ pub Fountain is saved_state.Stored {
 
     only_fixes_close = after.failures.all_changes(before.failures, (_, was, now) => {
       if was is some(failure) {
-        now is none and tubes.sorts(after.gates.links(), failure.row)
+        now is none and failure.is_fixed_by(after.gates.links())
       } else {
         true
       }
@@ -93,11 +105,11 @@ pub Fountain is saved_state.Stored {
   }
 }
 
-// Each known failure is kept under its own arrangement, and the gates in place get it wrong.
+// Each known failure is kept under its own arrangement, and the gates in place get that wrong.
 spec fn Fountain.knows_only_failures(self) -> Bool {
   every arrangement: Arrangement {
     if @failures.row(arrangement) is some(failure) {
-      arrangements.of(failure.row) == arrangement and not tubes.sorts(@gates.links(), failure.row)
+      arrangements.of(failure.row) == arrangement and not failure.is_fixed_by(@gates.links())
     }
   }
 }
@@ -215,7 +227,7 @@ spec fn Fountain.has_paid_for_fixes(self, builder: Name, fixes: Fixes, before: F
 
 // The known failures that these gates get right.
 spec fn Fountain.fixed_by(self, links: [Link]) -> [Failure] {
-  @failures.entries().map(entry => entry.1).filter(failure => tubes.sorts(links, failure.row))
+  @failures.entries().map(entry => entry.1).filter(failure => failure.is_fixed_by(links))
 }
 
 fn Fountain.finish_rebuilding(edit self, builder: Name, wrong_before: Size) -> Progress {
@@ -239,7 +251,7 @@ fn Fountain.close_fixed_failures(edit self) -> List<Failure> {
   links = @gates.links()
   var fixed = List<Failure>()
   for (arrangement, failure) in @failures.all().to_list() {
-    if tubes.sorts(links, failure.row) {
+    if failure.is_fixed_by(links) {
       @failures.remove(arrangement)
       fixed.push(failure)
     }
@@ -249,7 +261,7 @@ fn Fountain.close_fixed_failures(edit self) -> List<Failure> {
 }
 
 spec fn if_unfixed(known: Failure?, links: [Link]) -> Failure? {
-  if known is some(failure) and not tubes.sorts(links, failure.row) { known } else { none }
+  if known is some(failure) and not failure.is_fixed_by(links) { known } else { none }
 }
 
 pub fn Fountain.count_wrong(self) -> Size { arrangements.count_wrong(@gates.links()) }
@@ -367,7 +379,7 @@ pub fn Fountain.beat(edit self, fresh: Row) {
   claim if is_return {
     (old self).is_first_in_line(@last_returned)
       and (old @failures).row(@last_returned) is some(failure)
-      and @gates.follow(old @gates, failure.row, :chosen)
+      and @gates.follow(old @gates, failure.row_for((old @gates).links()), :chosen)
   } else {
     @last_returned == old @last_returned and @gates.follow(old @gates, fresh, :fresh)
   }
@@ -390,8 +402,9 @@ pub fn Fountain.beat(edit self, fresh: Row) {
   if @is_failures_turn and @next_to_return() is some((arrangement, failure)) {
     @last_returned = arrangement
     @is_failures_turn = false
-    @news.tell(:returned(failure.row, @gates.links()))
-    @wear_gates(failure.row, :chosen)
+    row = failure.row_for(@gates.links())
+    @news.tell(:returned(row, @gates.links()))
+    @wear_gates(row, :chosen)
   } else {
     @is_failures_turn = true
     @news.tell(:rose(fresh, @gates.links()))

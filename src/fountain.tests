@@ -161,6 +161,22 @@ test "a failure with equal numbers isn't fixed while its arrangement still fails
   expect state.challenge("cy", [6, 1, 2, 3, 4, 5]).verdict == :known("bo")
 }
 
+test "a failure whose equal numbers now hide it is shown and returns without them" {
+  var state = with_players()
+  _ = state.challenge("bo", [9, 0, 0, 0, 0, 0])
+  _ = state.build("ann", Link { height: 1, left: 0, right: 5 })
+  expect reports.failures(state).lines()[0]
+    == "612345  6 1 2 3 4 5 -> 5 1 2 3 4 6  found by bo, worth 1"
+
+  (then, now) = reports.replay(state, Arrangement(612345)).cut_text("as they are now:")
+  expect then.contains("release   9   0   0   0   0   0")
+  expect (now else "").contains("surface   5   1   2   3   4   6   OUT OF ORDER")
+
+  state.beat([1, 2, 3, 4, 5, 6])
+  expect state.news.since(state.news.count - 1)
+    == [:returned([6, 1, 2, 3, 4, 5], state.gates.links())]
+}
+
 // ## Scores
 
 test "scores shows the ten best, with ties in order of name" {

@@ -53,14 +53,25 @@ fn list_every_order() -> List<Row> {
   rows
 }
 
+// The row whose numbers are the digits of this one's number.
+fn untied(row: Row) -> Row {
+  var digits: Row = [0; 6]
+  for tube, digit in number(row).bytes { digits[tube] = Int(digit) - '0' }
+  digits
+}
+
+fn Model.still_fails(self, failure: Known) -> Bool {
+  @gets_wrong(failure.row) or @gets_wrong(untied(failure.row))
+}
+
 fn Model.close_fixed(edit self, fixer: Str?) {
-  for failure in @known.filter(failure => not @gets_wrong(failure.row)) {
+  for failure in @known.filter(failure => not @still_fails(failure)) {
     if fixer is some(name) and name != failure.finder {
       @points.get_or_insert(name, 0) += failure.worth
     }
   }
 
-  @known = @known.filter(failure => @gets_wrong(failure.row))
+  @known = @known.filter(failure => @still_fails(failure))
 }
 
 fn Model.build(edit self, name: Str, link: Link) -> Bool {
@@ -124,7 +135,7 @@ fn Model.take_turn(edit self) -> Row? {
   rows = @known.map(failure => failure.row).sorted_by(row => number(row))
   row = rows.first_where(row => number(row) > @last_number) else rows[0]
   @last_number = number(row)
-  row
+  if @gets_wrong(row) { row } else { untied(row) }
 }
 
 type Who = ann | bo

@@ -48,7 +48,8 @@ pub fn failures(state: Fountain) -> Text {
   if state.failures.size() == 0 { return "No failure is known. Can you find one?" }
   links = state.gates.links()
   lines = state.failures.all().to_list().map(((arrangement, failure)) => {
-    course = "{numbers(failure.row)} -> {numbers(tubes.rise(links, failure.row))}"
+    row = failure.row_for(links)
+    course = "{numbers(row)} -> {numbers(tubes.rise(links, row))}"
     "{arrangement}  {course}  found by {failure.finder}, worth {failure.worth}"
   })
 
@@ -59,7 +60,8 @@ pub fn failures(state: Fountain) -> Text {
 pub fn replay(state: Fountain, arrangement: Arrangement) -> Text {
   failure = state.failures.get(arrangement) else fail Refusal.no_such_failure
   original = pictures.of_ascent(failure.links, failure.row)
-  current = pictures.of_ascent(state.gates.links(), failure.row)
+  links = state.gates.links()
+  current = pictures.of_ascent(links, failure.row_for(links))
   text = "Failure {arrangement}, as {failure.finder} released it:\n{original}"
   if current == original { text } else { "{text}\nWith the gates as they are now:\n{current}" }
 }

@@ -59,6 +59,32 @@ pub spec fn changes_at(link: Link, links: [Link], released: Row) -> Bool {
     != number_at(link.height, link.left, links, released)
 }
 
+// If two rows are released with their small numbers in the same tubes, they have them in the same
+// tubes at every level. A number is small if it's within its own row's limit.
+pub proof fn small_numbers_go_alike(
+  level: Int,
+  tube: Tube,
+  links: [Link],
+  a: Row,
+  a_limit: Int,
+  b: Row,
+  b_limit: Int,
+) {
+  require every i in 0..tube_count { (a[i] <= a_limit) == (b[i] <= b_limit) }
+
+  claim (number_at(level, tube, links, a) <= a_limit)
+    == (number_at(level, tube, links, b) <= b_limit)
+
+  if level > 1 {
+    prove every i in 0..tube_count {
+      (number_at(level - 1, i, links, a) <= a_limit)
+        == (number_at(level - 1, i, links, b) <= b_limit)
+    } by {
+      small_numbers_go_alike(level - 1, i, links, a, a_limit, b, b_limit)
+    }
+  }
+}
+
 // Sends the smaller of a gate's two numbers left.
 fn pass(edit row: Row, link: Link) {
   claim row[link.left] == min(old row[link.left], old row[link.right])
