@@ -2,7 +2,7 @@
 import codec
 import tasks
 import server/scenarios {
-  checkpoint, close, wait, power_loss, send_sigterm, set_disk_fault, start, write_bytes,
+  checkpoint, close, kill, wait, power_loss, send_sigterm, set_disk_fault, start, write_bytes,
 }
 import ./players
 
@@ -29,11 +29,16 @@ fn send(connection: Str, command: Str) -> Text {
   exchange(connection, "{command}\n").filter(line => not line.starts_with("*")).join("\n")
 }
 
+// The line that a reply tells its player to come back with.
+fn sign_in_line(reply: Str) -> Text {
+  rest = reply.cut_text("keep this line: ").1 else panic("no key in: {reply}")
+  rest.cut('\n').0
+}
+
 // Signs up on a connection of the same name, and returns the line that signs in again.
 fn join(name: Str) -> Text {
   connect(name)
-  reply = send(name, "join {name}")
-  reply.cut_text("keep this line: ").1 else panic("{name} couldn't join: {reply}")
+  sign_in_line(send(name, "join {name}"))
 }
 
 // ## Connections and players
@@ -97,7 +102,7 @@ test "asking for someone else's name leaves a connection with the name it had" {
   })
 }
 
-fn key_in(sign_in_line: Str) -> Text { sign_in_line.cut_last(' ').1 else panic("no key") }
+fn key_in(line: Str) -> Text { line.cut_last(' ').1 else panic("no key") }
 
 test "a key has 128 bits, and nothing close to it will do" {
   with_server(() => {
@@ -157,6 +162,22 @@ test "a move that can't be saved says so, and works once there's room" {
       == "! That couldn't be saved, so nothing has changed. Try again later."
     set_disk_fault(:ok)
     expect send("ann", "join ann").starts_with("Welcome, ann.")
+  })
+}
+
+test "a new player's key doesn't wait for the moves that were sent behind it" {
+  with_server(() => {
+    connect("ann")
+    set_disk_fault(:slow(2s))
+    reply = write_bytes("ann", "join ann\nbuild 8 a b\nbuild 7 a b\n", 5s).bytes().utf8_lossy()
+    kill()
+    set_disk_fault(:ok)
+    start([])
+
+    connect("again")
+    expect send("again", "join ann").starts_with("! That name is taken.")
+    expect reply.starts_with("Welcome, ann.")
+    expect send("again", sign_in_line(reply)) == "Welcome back, ann."
   })
 }
 
