@@ -40,6 +40,12 @@ type Session {
   claim every method except [answer, run, sign_up, sign_in] { @player == old @player }
 
 pub fn handle_connection(edit connection: listener.Connection) {
+  // Nothing is still held back while a command runs, where a slow disk would delay it and a crash
+  // would lose it.
+  claim before Session.answer(_, _, _) {
+    after listener.Connection.send(_, _) returned _ { listener.Connection.flush returned _ }
+  }
+
   _visit = Crowd.arrive()
   var session = Session {
     address_key: connection.source(),
