@@ -52,13 +52,20 @@ pub fn handle_connection(edit connection: listener.Connection) {
     events_seen: database.state().news.count,
   }
 
-  connection.send("{welcome}\n")
+  say(edit connection, "{welcome}\n")
   while not session.is_over {
-    connection.send(session.take_news())
+    say(edit connection, session.take_news())
     line = session.read_line_or_news(edit connection) else continue
     if line.trim().is_empty() { continue }
-    connection.send("{session.answer(line, connection.socket)}\n")
+    reply = session.answer(line, connection.socket)
+    say(edit connection, "{reply}\n")
   }
+}
+
+// By itself, `send` holds text back for as long as more commands are waiting.
+fn say(edit connection: listener.Connection, text: Str) {
+  connection.send(text)
+  connection.flush()
 }
 
 fn Session.take_news(edit self) -> Text {
