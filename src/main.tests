@@ -181,6 +181,23 @@ test "a new player's key doesn't wait for the moves that were sent behind it" {
   })
 }
 
+test "a sign-up that a shutdown leaves in doubt still gives its key" {
+  with_server(() => {
+    connect("ann")
+    set_disk_fault(:slow(5s))
+    expect exchange("ann", "join ann\n") == []
+    send_sigterm()
+    reply = listen("ann")[0]
+    set_disk_fault(:ok)
+    start([])
+
+    connect("again")
+    expect reply.starts_with("! That may not have been saved.")
+    expect send("again", "join ann").starts_with("! That name is taken.")
+    expect send("again", sign_in_line(reply)) == "Welcome back, ann."
+  })
+}
+
 test "a shutdown says goodbye, and doesn't wait for an idle client" {
   with_server(() => {
     _ = join("ann")
