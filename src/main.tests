@@ -198,6 +198,34 @@ test "a sign-up that a shutdown leaves in doubt still gives its key" {
   })
 }
 
+type Ending = shutdown | crash | power_cut
+
+test "whatever the disk does, a sign-up that's answered leaves its name free or gives its key" {
+  with_server(() => {
+    connect("ann")
+    set_disk_fault(each(:ok, :full, :error, :slow(2s), :slow(5s), :slow(1m)), optional: true)
+    var lines = exchange("ann", "join ann\n")
+    wait(each(0s, 10s, 2m))
+    match each(Ending.all) {
+      :shutdown => send_sigterm()
+      :crash => kill()
+      :power_cut => power_loss()
+    }
+
+    lines += listen("ann")
+    set_disk_fault(:ok)
+    start([])
+
+    reply = lines.first() else return  // The server died before it could answer.
+    connect("again")
+    if send("again", "join ann").starts_with("Welcome, ann.") {
+      expect not reply.starts_with("Welcome")
+    } else {
+      expect send("again", sign_in_line(reply)) == "Welcome back, ann."
+    }
+  })
+}
+
 test "a shutdown says goodbye, and doesn't wait for an idle client" {
   with_server(() => {
     _ = join("ann")
