@@ -39,6 +39,7 @@
 - The fountain rests while nobody is connected.
 - A name is 1 to 16 letters or digits, and case never matters. There's room for 100,000. A lost key
   can't be replaced, even if the reply that carried it never arrived.
+- A sign-up that may not have been saved still gives its key, but doesn't sign the connection in.
 - A player may challenge 5 times at once and then every 5 seconds, and build or remove 24 times at
   once and then every 2 seconds. An address may sign up 100 names at once and then one a minute.
   A move that's refused for another reason still counts, and a restart resets the counts.

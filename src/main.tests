@@ -183,6 +183,7 @@ test "a new player's key doesn't wait for the moves that were sent behind it" {
 
 test "a sign-up that a shutdown leaves in doubt still gives its key" {
   with_server(() => {
+    since = checkpoint()
     connect("ann")
     set_disk_fault(:slow(5s))
     expect exchange("ann", "join ann\n") == []
@@ -195,6 +196,7 @@ test "a sign-up that a shutdown leaves in doubt still gives its key" {
     expect reply.starts_with("! That may not have been saved.")
     expect send("again", "join ann").starts_with("! That name is taken.")
     expect send("again", sign_in_line(reply)) == "Welcome back, ann."
+    expect since.places_reached(key_in(reply)) == []
   })
 }
 

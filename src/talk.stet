@@ -39,6 +39,9 @@ type Session {
   // Only joining changes a connection's name. The methods that lead to it have claims of their own.
   claim every method except [answer, run, sign_up, sign_in] { @player == old @player }
 
+// A sign-up that may have been saved. If it was, only this key can ever get the name.
+type SignUpInDoubt { name: Name, key: Text, cause: error.Error }
+
 pub fn handle_connection(edit connection: listener.Connection) {
   // Nothing is still held back while a command runs, where a slow disk would delay it and a crash
   // would lose it.
@@ -105,6 +108,10 @@ fn Session.answer(edit self, line: [u8], socket: net.Conn) -> Text {
   @run(protocol.parse(line), socket) catch e {
     match e {
       Refusal(reason) => @refuse(reason)
+      SignUpInDoubt(doubt) => {
+        Log.line("can't save a sign-up: {doubt.cause}")
+        "! That may not have been saved. In case it was, {reminder(doubt.name, doubt.key)}"
+      }
       error.Error(failure) => {
         Log.line("can't save a move: {failure}")
         if failure.had_no_effect() {
@@ -206,10 +213,16 @@ fn Session.sign_up(edit self, name: Name) -> Text {
 
   pace.keep_to(pace.sign_ups, "{@address_key}")
   key = players.new_key()
-  save(state => state.sign_up(name, players.hash_key(key)))
+  save(state => state.sign_up(name, players.hash_key(key))) catch error.Error(cause) {
+    if cause.had_no_effect() { fail cause }
+    fail SignUpInDoubt { name, key, cause }
+  }
+
   @player = name
-  "Welcome, {name}. To come back, keep this line: join {name} {key}"
+  "Welcome, {name}. To come back, {reminder(name, key)}"
 }
+
+fn reminder(name: Name, key: Str) -> Text { "keep this line: join {name} {key}" }
 
 fn Session.sign_in(edit self, name: Name, key: Str, socket: net.Conn) -> Text {
   // The name is only the connection's if the fountain has recognized it by this key.
