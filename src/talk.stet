@@ -232,15 +232,20 @@ fn Session.sign_in(edit self, name: Name, key: Str, socket: net.Conn) -> Text {
       and any Fountain.recognizes(_, asked, given) returned true { asked == name and given == key }
   }
 
-  outcome = auth_throttle.attempt(auth_throttle.from_conn(socket), () => {
-    if database.state().recognizes(name, key) { some(name) } else { none }
-  })
-
-  match outcome {
+  match try_key(auth_throttle.from_conn(socket), database.state(), name, key) {
     :valid(player) => @player = player
     :invalid => fail Refusal.wrong_key
     :try_later => fail Refusal.too_fast
   }
 
   "Welcome back, {name}."
+}
+
+fn try_key(
+  origin: auth_throttle.Source,
+  state: Fountain,
+  name: Name,
+  key: Str,
+) -> auth_throttle.Outcome<Name> {
+  auth_throttle.attempt(origin, () => if state.recognizes(name, key) { some(name) } else { none })
 }
