@@ -43,8 +43,8 @@
 - A player may challenge 5 times at once and then every 5 seconds, and build or remove 24 times at
   once and then every 2 seconds. An address may sign up 100 names at once and then one a minute.
   A move that's refused for another reason still counts, and a restart resets the counts.
-- A public address may try 30 wrong keys and then one every 2 seconds. A local or private one has no
-  limit.
+- A key of 16 bytes or more is always checked. A public address may try 30 shorter ones, and then
+  one every 2 seconds.
 - `scores` shows the ten best players, with ties in order of name.
 - Players get no news of their own moves, on any connection. A connection that falls over 200 events
   behind is told how many it missed.

@@ -103,5 +103,5 @@ news, and which row each beat releases. The real server is run on a simulated ne
 parsing, signing in, pictures, returns, news, pace, races, and points that survive a crash. A script
 has the built server pay for all 719 failures in front of 500 watchers.
 
-The limit on wrong keys isn't tested, since it spares local addresses and every test's client has
-one.
+The limit on wrong keys is tested apart from the server, since it spares local addresses and every
+test's client has one.

@@ -241,11 +241,15 @@ fn Session.sign_in(edit self, name: Name, key: Str, socket: net.Conn) -> Text {
   "Welcome back, {name}."
 }
 
+// A real key is too long to guess, so it's always checked, whatever others at its address have
+// tried.
 fn try_key(
   origin: auth_throttle.Source,
   state: Fountain,
   name: Name,
   key: Str,
 ) -> auth_throttle.Outcome<Name> {
-  auth_throttle.attempt(origin, () => if state.recognizes(name, key) { some(name) } else { none })
+  auth_throttle.attempt(origin.unless_long_token_text(key), () => {
+    if state.recognizes(name, key) { some(name) } else { none }
+  })
 }
