@@ -1,5 +1,6 @@
 // Plays the largest game on the built server, over real sockets: every gate wears out, all 719
-// failures are found in front of a crowd, with a kill partway, and one builder fixes them all.
+// failures are found in front of a crowd, with a kill partway, a flood of clients asks for them,
+// and one builder fixes them all.
 // It's run in an empty folder, with the program's path in PROGRAM and a free port in PORT.
 import exec
 import net
@@ -7,6 +8,7 @@ import settings
 import tasks
 
 const watcher_count = 500
+const flooder_count = 400
 const challenges_each = 5
 
 const perfect_gates = [
@@ -16,13 +18,21 @@ const perfect_gates = [
 
 fn port() -> net.Port { settings.port("PORT") else panic("PORT isn't set") }
 
-fn start_server(beat: Str) -> exec.Child {
+fn start_server(beat: Str, variables: [exec.EnvVar] = []) -> exec.Child {
   program = Env.get("PROGRAM") else panic("PROGRAM isn't set")
   command = exec.any_program(program, ["--listen", "127.0.0.1:{port()}", "--beat", beat])
-  :started(server) = exec.start(command, exec.Start { output: :pipe, error: :inherit })
-    else panic("the server didn't start")
+  :started(server) = exec.start(command, exec.Start {
+    output: :pipe,
+    error: :inherit,
+    settings: variables,
+  }) else panic("the server didn't start")
+
   if Exec.stream(server, :output)?.next() is none { panic("the server didn't start") }
   server
+}
+
+fn stop_cleanly(server: exec.Child) {
+  if exec.stop(server, :term, 10s) is not :exited(0) { panic("the server didn't stop cleanly") }
 }
 
 // Reads until `ending` has arrived, and returns all that came.
@@ -72,6 +82,36 @@ fn release_together(team: Str, challenges: [Text]) -> Int {
     .sum()
 }
 
+// The watchers stop reading, which mustn't hold anyone else up.
+fn gather_watchers() -> List<net.Conn> {
+  var watchers = List<net.Conn>()
+  for _ in 0..watcher_count { watchers.push(connect("watch")) }
+  for watcher in watchers { _ = read_until(watcher, "To stop: unwatch") }
+  watchers
+}
+
+// On a small server, many clients ask for the longest reply and never read it. That mustn't cost a
+// player their connection.
+fn play_through_a_flood() {
+  server = start_server("1s", [exec.EnvVar { name: "STET_MEMORY", value: "32M" }])
+  player = connect("help")
+  _ = read_until(player, "scores, help, quit")
+
+  var flooders = List<net.Conn>()
+  for _ in 0..flooder_count {
+    flooders.push(connect("failures\n".repeat(200)) catch _ { continue })  // It may be turned away.
+  }
+
+  for _ in 0..100 {
+    player.add("failures\n".bytes)
+    _ = read_until(player, "719 failures to fix.")
+    _ = tasks.sleep(20ms)
+  }
+
+  flooders.clear()
+  stop_cleanly(server)
+}
+
 fn main() {
   challenges = all_challenges()
   first_server = start_server("10ms")
@@ -80,20 +120,21 @@ fn main() {
   var paid = release_together("early", challenges[..360])
   _ = exec.stop(first_server, :kill, 10s)
 
-  // The watchers stop reading, which mustn't hold anyone else up.
-  server = start_server("1s")
-  var watchers = List<net.Conn>()
-  for _ in 0..watcher_count { watchers.push(connect("watch")) }
-  for watcher in watchers { _ = read_until(watcher, "To stop: unwatch") }
+  second_server = start_server("1s")
+  _first_watchers = gather_watchers()
   paid += release_together("late", challenges[360..])
   if paid != 719 { panic("{paid} failures were paid for") }
   must_contain(visit("failures"), "719 failures to fix.")
+  stop_cleanly(second_server)
 
+  play_through_a_flood()
+
+  server = start_server("1s")
+  watchers = gather_watchers()
   mended =
     visit("join mender\n{perfect_gates.map(gate => "build {gate}").join("\n")}\nscores\nlook")
   must_contain(mended, "You have 719 points.")
   must_contain(mended, "sorts 720 of the 720 arrangements, and has 0 failures to fix.")
   _ = read_until(watchers[0], "* mender built 5 D E")
-
-  if exec.stop(server, :term, 10s) is not :exited(0) { panic("the server didn't stop cleanly") }
+  stop_cleanly(server)
 }
