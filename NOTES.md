@@ -48,5 +48,7 @@
 - `scores` shows the ten best players, with ties in order of name.
 - Players get no news of their own moves, on any connection. A connection that falls over 200 events
   behind is told how many it missed.
+- There's room for one connection for each 600 KB of the server's memory, if it has the file
+  descriptors. A newcomer beyond that is told that the fountain is too crowded.
 - A connection is closed for a wrong key, a line of over 256 bytes, a line left unfinished for five
   minutes, an unknown word before its first command, or half an hour of silence unless it's watching.

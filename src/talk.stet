@@ -26,6 +26,8 @@ pub const options: listener.Options = listener.Options {
   read_timeout: 5m,
   shutdown_timeout: 4s,
   files_per_connection: 0,
+  // It takes this to list every failure, or catch up on the news.
+  memory_per_connection: 300 << 10,
 }
 
 type Session {
