@@ -16,6 +16,9 @@ claim never uses Fountain.build except [talk.Session.run]
 claim never uses Fountain.remove except [talk.Session.run]
 claim never uses Fountain.challenge except [talk.Session.run]
 
+// A beat's row counts toward idleness, so no player may choose it or hurry it.
+claim never uses Fountain.beat except [pump.run]
+
 type Beat = Duration where it >= 10ms, "has to be at least 10ms"
 
 data Options is cli.Cli {
