@@ -8,8 +8,18 @@
 - **How long does a row take to rise?** Here it takes no time: it's released, judged and paid for in
   one step, and then drawn height by height. So no gate can change under a rising row.
 - **Who may take a gate out?** The spec doesn't say. Here its builder may, and anyone may once it's
-  idle, so that nobody can wreck working gates or block the tubes with useless ones.
-- **May one person have several names?** Nothing stops it, so two names can feed each other points.
+  idle. That doesn't stop a vandal. A copy built just under a working gate makes that one idle, and
+  then both can be removed. And a useless gate never goes idle if its builder keeps rebuilding it.
+  The alternative is to let anyone remove any gate that the fountain sorts as well without.
+- **May one person have several names?** Nothing stops it, and the pace is kept for each name. So
+  one connection can sign up 100 names and release 500 rows in a moment, which wears out all the
+  starting gates and claims over 400 failures. Names and their payments are never freed, and one
+  address can use up all the names in ten weeks. A pace for each address would slow that, and a
+  classroom too.
+- **May a builder be paid again for fixing the same arrangement?** Here, yes, whenever someone else
+  has found it again, even for no points. So two names can earn without end: one challenges, and the
+  other builds the fix and takes it out. Paying each builder once would stop that, but would also
+  stop paying for most repairs of worn gates.
 
 ## Rules that must always hold
 1. Every row leaves with exactly the numbers it started with.

@@ -71,8 +71,8 @@ smaller rules.
   different orders are never the same one. Equal numbers count from left to right.
 - A build or a removal pays its builder, and nobody else, exactly the worth of other players'
   failures that it fixed. A beat pays nobody, and nor does a fix by wear.
-- No change takes points away, and a move's reward is only reported once the store has saved it.
-  That the store keeps it through a crash is only tested.
+- No change takes points away, and a move's reward is only reported once the store has confirmed a
+  change. That this change holds the move, and survives a crash, is only tested.
 
 **Failures**
 - A challenge's wrong row becomes known, unless that row wears out a gate and so fixes itself. It
@@ -87,6 +87,7 @@ smaller rules.
 - A name stays with its first key. A command only gives its connection a name by saving it as a new
   one, or with a key that has the right SHA-256 hash, and each move is made under that name. That a
   new connection has no name, and that keys are long and differ, are only tested.
+- A connection's earlier replies, such as a new key, have been sent before its next command runs.
 - What `look`, `failures` and `replay` show doesn't depend on anyone's key. For `scores`, the news,
   the replies to moves, the log and the disk, it's only tested that no key is given away.
 

@@ -356,7 +356,7 @@ fn Fountain.judge(edit self, challenger: Name, links: [Link], row: Row) -> Verdi
   worth = arrangements.worth(arrangements.count_wrong(links))
   @failures.insert(arrangement, Failure { row, links, finder: challenger, worth })
 
-  // Otherwise a builder could take a gate out and put it back, and be paid each time.
+  // Otherwise a player could take their gate out, find the same failure, and be paid each time.
   if @payments.has((challenger, arrangement)) { return :found_again }
   @payments.insert((challenger, arrangement), worth)
   @pay(challenger, worth)

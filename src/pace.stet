@@ -1,5 +1,5 @@
-// How often a player may act. Without this, one script could wear out every gate in a moment, or
-// try all 720 arrangements before a person had typed one.
+// How often a player may act, so that a script has less of an edge over a person. Moves are counted
+// by name, so someone with many names has many times the allowance (see NOTES.md).
 import server/rate { Rate }
 import ./refusal { Refusal }
 
