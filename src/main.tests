@@ -202,18 +202,21 @@ test "a sign-up that a shutdown leaves in doubt still gives its key" {
 
 type Ending = shutdown | crash | power_cut
 
+fn end_server(ending: Ending) {
+  match ending {
+    :shutdown => send_sigterm()
+    :crash => kill()
+    :power_cut => power_loss()
+  }
+}
+
 test "whatever the disk does, a sign-up that's answered leaves its name free or gives its key" {
   with_server(() => {
     connect("ann")
     set_disk_fault(each(:ok, :full, :error, :slow(2s), :slow(5s), :slow(1m)), optional: true)
     var lines = exchange("ann", "join ann\n")
     wait(each(0s, 10s, 2m))
-    match each(Ending.all) {
-      :shutdown => send_sigterm()
-      :crash => kill()
-      :power_cut => power_loss()
-    }
-
+    end_server(each(Ending.all))
     lines += listen("ann")
     set_disk_fault(:ok)
     start([])
@@ -366,6 +369,80 @@ test "a fixed failure that comes back pays a new finder, but not its old one" {
 
     for command in ["build 1 b d", "remove 1 b d"] { _ = send("ann", command) }
     expect challenge("bo", "1 6 2 3 4 5") == "You found failure 162345, and earn 2 points!"
+  })
+}
+
+// Returns what the reply to a build or a removal says after its first line.
+fn reward(name: Str, command: Str) -> Text { send(name, command).cut('\n').1 else "" }
+
+// Starts the server again after it has ended, and signs these players back in.
+fn come_back(returns: [(Text, Text)]) {
+  start([])
+  for (name, line) in returns {
+    close(name)
+    connect(name)
+    expect send(name, line) == "Welcome back, {name}."
+  }
+}
+
+test "an arrangement pays each builder once for fixing it, however the server ends" {
+  with_server(() => {
+    names: List<Text> = ["ann", "bo", "cy"]
+    returns = names.map(name => (name, join(name)))
+    expect challenge("bo", "1 6 2 3 4 5") == "You found failure 162345, and earn 2 points!"
+    expect reward("ann", "build 1 b d") == "You fixed 1 failure, and earn 2 points."
+    _ = send("ann", "remove 1 b d")
+    expect challenge("bo", "1 6 2 3 4 5").ends_with("No points.")
+    expect send("ann", "build 1 b d") == """
+      Built 1 B D. The fountain sorts 576 of the 720 arrangements (it was 468).
+      You fixed 1 failure, and earn 0 points.
+      You've been paid before for fixing 1 of them.
+      """
+    for other in ["bo", "cy"] {
+      expect listen(other).last() == "* ann built 1 B D, and fixed 1 failure for 0 points."
+    }
+
+    expect send("ann", "failures") == "No failure is known. Can you find one?"
+
+    // Neither a restart, another finder nor other numbers make it pay again.
+    _ = send("ann", "remove 1 b d")
+    end_server(each(Ending.all))
+    come_back(returns)
+    for row in ["10 60 20 30 40 50", "1 6 2 3 5 4"] {
+      expect challenge("cy", row).ends_with("and earn 2 points!")
+    }
+
+    expect reward("ann", "build 3 c f")
+      == "You fixed 2 failures, and earn 2 points.\nYou've been paid before for fixing 1 of them."
+
+    // Bo has been paid for finding it, but never for fixing it.
+    _ = send("ann", "remove 3 c f")
+    expect challenge("cy", "1 6 2 3 4 5").ends_with("No points.")
+    expect reward("bo", "build 1 b d") == "You fixed 1 failure, and earn 2 points."
+
+    // Fixing her own failure doesn't use up cy's one payment.
+    _ = send("bo", "remove 1 b d")
+    _ = challenge("cy", "1 6 2 3 4 5")
+    expect reward("cy", "build 1 b d") == "You fixed 1 failure, and earn 0 points."
+    _ = send("cy", "remove 1 b d")
+    _ = challenge("bo", "1 6 2 3 4 5")
+    expect reward("cy", "build 1 b d") == "You fixed 1 failure, and earn 2 points."
+    expect send("cy", "scores") == "     6  cy\n     4  ann\n     4  bo\nYou have 6 points."
+  })
+}
+
+test "a removal that fixes an arrangement also pays for it only once" {
+  with_server(() => {
+    for name in ["ann", "bo"] { _ = join(name) }
+    for command in ["build 3 b f", "build 1 b d"] { _ = send("ann", command) }
+    expect challenge("bo", "1 4 5 2 6 3") == "You found failure 145263, and earn 2 points!"
+    expect reward("ann", "remove 1 b d") == "You fixed 1 failure, and earn 2 points."
+
+    _ = send("ann", "build 1 b d")
+    _ = challenge("bo", "1 4 5 2 6 3")
+    expect reward("ann", "remove 1 b d")
+      == "You fixed 1 failure, and earn 0 points.\nYou've been paid before for fixing 1 of them."
+    expect listen("bo") == ["* ann removed 1 B D, and fixed 1 failure for 0 points."]
   })
 }
 
