@@ -45,6 +45,9 @@ pub type Fountain {
   // What each player has been paid for finding each arrangement.
   payments: store.Table<(Name, Arrangement), Points> = store.Table(),
 
+  // And for fixing it. An older game's points may include fixes that were never recorded.
+  fix_payments: store.Table<(Name, Arrangement), Points> = store.Table(),
+
   last_returned: Arrangement = Arrangement(0),
   is_failures_turn: Bool = true,
   pub readonly news: News = News(),
@@ -92,10 +95,18 @@ pub Fountain is saved_state.Stored {
     kept_failures = tx.keeps_rule("a failure stays as found until it's fixed", only_fixes_close)
     proved require kept_failures
 
-    // Otherwise a player could be paid again for the same arrangement.
+    // A player has room for one record of finding an arrangement and one of fixing it. So with
+    // these two rules, nothing can pay for either again.
     payments_are_kept = after.payments.all_old_rows(before.payments, _ => false)
+      and after.fix_payments.all_old_rows(before.fix_payments, _ => false)
     kept_payments = tx.keeps_rule("a payment stays on record", payments_are_kept)
     proved require kept_payments
+
+    earned = after.players.total_change(before.players, player => player.points)
+    recorded = after.payments.total_change(before.payments, points => points)
+      + after.fix_payments.total_change(before.fix_payments, points => points)
+    kept_accounts = tx.keeps_rule("every point that's earned goes on record", earned == recorded)
+    proved require kept_accounts
 
     // These would have to raise too many rows, so they're proved and never run.
     if not tx.skips_proof {
@@ -182,6 +193,7 @@ pub data Progress { wrong_before: Size, wrong_after: Size, fixes: Fixes }
 
 pub fn Fountain.build(edit self, builder: Name, link: Link) -> Progress {
   claim if succeeds { @has_paid_for_fixes(builder, result.fixes, old self) }
+  claim if succeeds { @has_recorded_fixes(builder, old self) }
   claim @has_same_turn(old self)
 
   // The gate is the builder's, and building it wears no other.
@@ -199,6 +211,7 @@ pub fn Fountain.build(edit self, builder: Name, link: Link) -> Progress {
 
 pub fn Fountain.remove(edit self, builder: Name, link: Link) -> Progress {
   claim if succeeds { @has_paid_for_fixes(builder, result.fixes, old self) }
+  claim if succeeds { @has_recorded_fixes(builder, old self) }
   claim @has_same_turn(old self)
 
   // Only the player's own gate or an idle one can go, and the rest are left as they were.
@@ -216,31 +229,60 @@ pub fn Fountain.remove(edit self, builder: Name, link: Link) -> Progress {
 }
 
 // Whether the builder, and nobody else, has been paid the worth of each failure that was known
-// `before`, that another player found, and that the gates now get right.
+// `before`, that the gates now get right, and that owed them for a fix.
 spec fn Fountain.has_paid_for_fixes(self, builder: Name, fixes: Fixes, before: Fountain) -> Bool {
   fixed = before.fixed_by(@gates.links())
   fixes.count == fixed.size
-    and fixes.points
-      == fixed.sum(failure => if failure.finder == builder { 0 } else { failure.worth })
+    and fixes.points == fixed.sum(((arrangement, failure)) => {
+      if before.owes_for_fixing(builder, arrangement, failure) { failure.worth } else { 0 }
+    })
     and @has_paid_only(builder, fixes.points, before)
 }
 
+// A fix earns if another player found the failure, and its arrangement hasn't paid for a fix by
+// this builder before.
+spec fn Fountain.owes_for_fixing(
+  self,
+  builder: Name,
+  arrangement: Arrangement,
+  failure: Failure,
+) -> Bool {
+  failure.finder != builder and @fix_payments.row((builder, arrangement)) is none
+}
+
+// Whether just the fixes that were paid for have gone on record. So nothing else uses up anyone's
+// payment for a fix or for a find.
+spec fn Fountain.has_recorded_fixes(self, builder: Name, before: Fountain) -> Bool {
+  identical(@payments, before.payments) and every name: Name {
+    every arrangement: Arrangement {
+      if name == builder
+          and before.failures.row(arrangement) is some(failure)
+          and failure.is_fixed_by(@gates.links())
+          and before.owes_for_fixing(builder, arrangement, failure) {
+        @fix_payments.row((name, arrangement)) == failure.worth
+      } else {
+        @fix_payments.row((name, arrangement)) == before.fix_payments.row((name, arrangement))
+      }
+    }
+  }
+}
+
 // The known failures that these gates get right.
-spec fn Fountain.fixed_by(self, links: [Link]) -> [Failure] {
-  @failures.entries().map(entry => entry.1).filter(failure => failure.is_fixed_by(links))
+spec fn Fountain.fixed_by(self, links: [Link]) -> [(Arrangement, Failure)] {
+  @failures.entries().filter(((_, failure)) => failure.is_fixed_by(links))
 }
 
 fn Fountain.finish_rebuilding(edit self, builder: Name, wrong_before: Size) -> Progress {
   fixed = @close_fixed_failures()
 
   // Nobody is paid twice for one failure, once for finding it and again for fixing it.
-  points = fixed.filter(failure => failure.finder != builder).sum(failure => failure.worth)
+  points = fixed.filter(entry => entry.1.finder != builder).sum(entry => entry.1.worth)
   @pay(builder, points)
   Progress { wrong_before, wrong_after: @count_wrong(), fixes: Fixes { count: fixed.size, points } }
 }
 
 // Call this whenever a gate has come or gone. It returns the failures that now come out in order.
-fn Fountain.close_fixed_failures(edit self) -> List<Failure> {
+fn Fountain.close_fixed_failures(edit self) -> List<(Arrangement, Failure)> {
   // A failure stays known exactly as long as the gates get it wrong.
   claim every arrangement: Arrangement {
     @failures.row(arrangement) == if_unfixed((old @failures).row(arrangement), @gates.links())
@@ -249,11 +291,11 @@ fn Fountain.close_fixed_failures(edit self) -> List<Failure> {
   claim result == (old self).fixed_by(@gates.links())
 
   links = @gates.links()
-  var fixed = List<Failure>()
+  var fixed = List<(Arrangement, Failure)>()
   for (arrangement, failure) in @failures.all().to_list() {
     if failure.is_fixed_by(links) {
       @failures.remove(arrangement)
-      fixed.push(failure)
+      fixed.push((arrangement, failure))
     }
   }
 
@@ -306,6 +348,9 @@ pub fn Fountain.challenge(edit self, challenger: Name, row: Row) -> Judgment {
   } else {
     identical(@payments, old @payments)
   }
+
+  // Neither a find nor a fix by wear uses up anyone's payment for a fix.
+  claim identical(@fix_payments, old @fix_payments)
 
   // A wrong row that's new is known afterward, unless it wore out a gate and that has fixed it.
   claim if not held and not was_known {
@@ -370,6 +415,7 @@ fn Fountain.judge(edit self, challenger: Name, links: [Link], row: Row) -> Verdi
 pub fn Fountain.beat(edit self, fresh: Row) {
   // Nobody is paid for a beat, or for a failure that its wear happens to fix.
   claim identical(@players, old @players) and identical(@payments, old @payments)
+  claim identical(@fix_payments, old @fix_payments)
 
   // If any failure is known, one returns at this beat or the next, and never at both.
   spec is_return = old @is_failures_turn and (old @failures).size() > 0

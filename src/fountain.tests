@@ -6,11 +6,14 @@ import ./bulletins
 const wrong_row: Row = [1, 6, 2, 3, 4, 5]
 const its_fix = Link { height: 1, left: 1, right: 3 }
 
-// Returns whether the rules allow this edit of a fountain in which ann has found one failure.
+// Returns whether the rules allow this edit of a fountain in which ann has found one failure,
+// and has 2 points on record for fixing 213456.
 fn is_allowed(make_edit: fn(edit Fountain) fails Refusal) -> Bool {
   var before = Fountain {}
   before.sign_up("ann", players.hash_key("key"))
   _ = before.challenge("ann", wrong_row)
+  before.pay("ann", 2)
+  before.fix_payments.put(("ann", Arrangement(213456)), 2)
 
   var after = copy before, tx = saved_state.fake_tx("", Moment.epoch())
   make_edit(edit after)
@@ -23,7 +26,7 @@ test "a name can't get another key, or lose points" {
   expect is_allowed(state => state.sign_up("bo", other_key))
   expect not is_allowed(state => state.players.put("ann", Player {
     key_hash: other_key,
-    points: 2,
+    points: 4,
   }))
 
   expect not is_allowed(state => {
@@ -47,6 +50,30 @@ test "a payment can't be struck from the record, or altered" {
   expect is_allowed(state => { _ = state.challenge("ann", [1, 2, 4, 5, 6, 3]) })
   expect not is_allowed(state => state.payments.remove(paid))
   expect not is_allowed(state => state.payments.put(paid, 0))
+}
+
+test "no point can be earned off the record, nor recorded without being earned" {
+  fixed = (Name("ann"), arrangements.of(wrong_row))
+  expect is_allowed(state => {
+    state.pay("ann", 2)
+    state.fix_payments.put(fixed, 2)
+  })
+
+  expect not is_allowed(state => state.pay("ann", 2))
+  expect not is_allowed(state => state.fix_payments.put(fixed, 2))
+}
+
+test "a fix's record can't be moved aside, or added to, to pay for it again" {
+  fixed = (Name("ann"), Arrangement(213456))
+  expect not is_allowed(state => {
+    state.fix_payments.remove(fixed)
+    state.fix_payments.put((Name("ann"), Arrangement(654321)), 2)
+  })
+
+  expect not is_allowed(state => {
+    state.pay("ann", 2)
+    state.fix_payments.put(fixed, 4)
+  })
 }
 
 // ## Wear

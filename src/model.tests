@@ -12,6 +12,7 @@ type Model {
   gates: List<ModelGate>,
   known: List<Known> = [],
   paid: List<(Text, Row)> = [],
+  paid_for_fixing: List<(Text, Row)> = [],
   points: Map<Text, Int> = Map(),
   last_number: Text = "",
   has_just_returned: Bool = false,
@@ -64,9 +65,14 @@ fn Model.still_fails(self, failure: Known) -> Bool {
   @gets_wrong(failure.row) or @gets_wrong(untied(failure.row))
 }
 
+fn Model.has_paid_fixer(self, name: Str, row: Row) -> Bool {
+  @paid_for_fixing.any(((who, other)) => who == name and order(other) == order(row))
+}
+
 fn Model.close_fixed(edit self, fixer: Str?) {
   for failure in @known.filter(failure => not @still_fails(failure)) {
-    if fixer is some(name) and name != failure.finder {
+    if fixer is some(name) and name != failure.finder and not @has_paid_fixer(name, failure.row) {
+      @paid_for_fixing.push((name, failure.row))
       @points.get_or_insert(name, 0) += failure.worth
     }
   }
@@ -138,7 +144,7 @@ fn Model.take_turn(edit self) -> Row? {
   if @gets_wrong(row) { row } else { untied(row) }
 }
 
-type Who = ann | bo
+type Who = ann | bo | cy
 type Repeats = Int where 1 <= it <= 60
 
 // With so few rows, steps often meet the same failure.
@@ -234,7 +240,7 @@ test "the fountain agrees with a plain model through long games" {
 }
 
 fn random_step(edit rng: random.Rng) -> Step {
-  who = Who.all[rng.below(2)]
+  who = Who.all[rng.below(Who.all.size)]
   left = rng.below(5)
   link = Link { height: 1 + rng.below(8), left, right: left + 1 + rng.below(5 - left) }
   var row: Row = [0; 6]
