@@ -16,10 +16,6 @@
   starting gates and claims over 400 failures. Names and their payments are never freed, and one
   address can use up all the names in ten weeks. A pace for each address would slow that, and a
   classroom too.
-- **May a builder be paid again for fixing the same arrangement?** Here, yes, whenever someone else
-  has found it again, even for no points. So two names can earn without end: one challenges, and the
-  other builds the fix and takes it out. Paying each builder once would stop that, but would also
-  stop paying for most repairs of worn gates.
 
 ## Rules that must always hold
 1. Every row leaves with exactly the numbers it started with.
@@ -30,7 +26,9 @@
 5. A failure keeps returning until every row with its arrangement comes out in order, and no longer.
 6. A gate wears only when it swaps, and nobody else can take mine out unless it's idle.
 7. Nobody else can play under my name, and the points that I've been told of are never lost.
-8. A builder earns exactly the worth of the other players' failures that their move fixed.
+8. A build or a removal pays its builder, and nobody else, exactly the worth of the other players'
+   failures that it fixed and that haven't paid them for a fix before. No arrangement ever pays the
+   same player twice for fixing it, even across a crash.
 9. My key is shown to nobody but me, and is never saved or logged.
 
 ## Other rules
@@ -40,6 +38,11 @@
   at most 120, 2 for at most 360, and otherwise 1.
 - A failure is fixed as soon as a gate is built, removed or worn out so that its arrangement would
   come out in order. Nobody is paid for a fix by wear.
+- Only a fix that paid me uses up my one payment for that arrangement. Fixes from before they were
+  kept on record don't count.
+- A fix that pays nothing is still counted in the reply and the news, with the points really paid.
+  The reply also says how many of those failures have paid me for a fix before, if any have. That
+  includes one that I found myself this time.
 - Equal numbers can hide a failure: a gate from A to F sorts `9 0 0 0 0 0`, but not `6 1 2 3 4 5`.
   While they do, it's listed and returns with the numbers 1 to 6.
 - Failures return in the order of their numbers, round and round, so each waits at most one lap.

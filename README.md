@@ -43,6 +43,8 @@ connection isn't encrypted.
 - **Finding.** A failure is named by its arrangement, which is each number's place in the sorted
   row. A new one earns from 1 to 10 points: the better the fountain sorts, the more it pays.
 - **Fixing.** A builder who makes another player's failure come out in order earns its worth too.
+  An arrangement pays each player at most once for fixing it, as it does for finding it, and the two
+  count separately. Fixing your own failure pays nothing, and doesn't use up that payment.
 - **Returns.** Every five seconds the fountain releases a row. Every other one is a known failure,
   if there are any, and the rest are random.
 - **Wear.** A gate is gone after 50 swaps. It's idle once 20 random rows have passed since its last
@@ -69,8 +71,12 @@ smaller rules.
   payment stays on record. How much a failure is worth is only tested.
 - Changing a row's numbers while keeping their order doesn't make it a new failure, and rows in
   different orders are never the same one. Equal numbers count from left to right.
-- A build or a removal pays its builder, and nobody else, exactly the worth of other players'
-  failures that it fixed. A beat pays nobody, and nor does a fix by wear.
+- A build or a removal pays its builder, and nobody else, exactly the worth of the other players'
+  failures that it fixed and that haven't paid them for a fix before. A beat pays nobody, and nor
+  does a fix by wear.
+- Each fix that pays goes on record and stays there, so no arrangement pays the same player twice
+  for fixing it. That the record survives a crash is only tested. A find, a fix of one's own
+  failure, a fix by wear and another builder's fix never use up that one payment.
 - No change takes points away, and a move's reward is only reported once the store has confirmed a
   change. That this change holds the move, and survives a crash, is only tested.
 
@@ -94,9 +100,9 @@ smaller rules.
 The proofs are about calls that return, and take the store's tables on trust. They begin with a
 parsed command, and end before a result is put into words.
 
-Four of those rules are also checked on every change, and nothing is saved if one is broken: a name
+Five of those rules are also checked on every change, and nothing is saved if one is broken: a name
 stays with its first key, points are never taken away, a failure stays as found until it's fixed,
-and a payment stays on record.
+a payment stays on record, and the points earned add up to those that go on record.
 
 ## What's only tested
 Whole games are compared with a plain model, which covers the amounts paid, wear, idleness, their

@@ -103,8 +103,8 @@ pub Fountain is saved_state.Stored {
     proved require kept_payments
 
     earned = after.players.total_change(before.players, player => player.points)
-    recorded = after.payments.total_change(before.payments, points => points)
-      + after.fix_payments.total_change(before.fix_payments, points => points)
+    recorded = after.payments.total_change(before.payments, amount_paid)
+      + after.fix_payments.total_change(before.fix_payments, amount_paid)
     kept_accounts = tx.keeps_rule("every point that's earned goes on record", earned == recorded)
     proved require kept_accounts
 
@@ -115,6 +115,9 @@ pub Fountain is saved_state.Stored {
     }
   }
 }
+
+// The rule and the claims name this one function, so that a proof can match their sums.
+fn amount_paid(payment: Points) -> Int { payment }
 
 // Each known failure is kept under its own arrangement, and the gates in place get that wrong.
 spec fn Fountain.knows_only_failures(self) -> Bool {
@@ -189,10 +192,15 @@ fn Fountain.pay(edit self, name: Name, points: Points) {
 pub data Fixes { count: Size = 0, points: Points = 0 }
 
 // What a builder's move has done to the fountain.
-pub data Progress { wrong_before: Size, wrong_after: Size, fixes: Fixes }
+pub data Progress {
+  wrong_before: Size,
+  wrong_after: Size,
+  fixes: Fixes,
+  paid_before: Size,  // How many of the fixed failures had already paid this builder for a fix.
+}
 
 pub fn Fountain.build(edit self, builder: Name, link: Link) -> Progress {
-  claim if succeeds { @has_paid_for_fixes(builder, result.fixes, old self) }
+  claim if succeeds { @has_paid_for_fixes(builder, result, old self) }
   claim if succeeds { @has_recorded_fixes(builder, old self) }
   claim @has_same_turn(old self)
 
@@ -210,7 +218,7 @@ pub fn Fountain.build(edit self, builder: Name, link: Link) -> Progress {
 }
 
 pub fn Fountain.remove(edit self, builder: Name, link: Link) -> Progress {
-  claim if succeeds { @has_paid_for_fixes(builder, result.fixes, old self) }
+  claim if succeeds { @has_paid_for_fixes(builder, result, old self) }
   claim if succeeds { @has_recorded_fixes(builder, old self) }
   claim @has_same_turn(old self)
 
@@ -230,9 +238,13 @@ pub fn Fountain.remove(edit self, builder: Name, link: Link) -> Progress {
 
 // Whether the builder, and nobody else, has been paid the worth of each failure that was known
 // `before`, that the gates now get right, and that owed them for a fix.
-spec fn Fountain.has_paid_for_fixes(self, builder: Name, fixes: Fixes, before: Fountain) -> Bool {
+spec fn Fountain.has_paid_for_fixes(self, builder: Name, told: Progress, before: Fountain) -> Bool {
   fixed = before.fixed_by(@gates.links())
+  fixes = told.fixes
   fixes.count == fixed.size
+    and told.paid_before == fixed.count(((arrangement, _)) => {
+      before.fix_payments.row((builder, arrangement)) is not none
+    })
     and fixes.points == fixed.sum(((arrangement, failure)) => {
       if before.owes_for_fixing(builder, arrangement, failure) { failure.worth } else { 0 }
     })
@@ -253,18 +265,21 @@ spec fn Fountain.owes_for_fixing(
 // Whether just the fixes that were paid for have gone on record. So nothing else uses up anyone's
 // payment for a fix or for a find.
 spec fn Fountain.has_recorded_fixes(self, builder: Name, before: Fountain) -> Bool {
-  identical(@payments, before.payments) and every name: Name {
-    every arrangement: Arrangement {
-      if name == builder
-          and before.failures.row(arrangement) is some(failure)
-          and failure.is_fixed_by(@gates.links())
-          and before.owes_for_fixing(builder, arrangement, failure) {
-        @fix_payments.row((name, arrangement)) == failure.worth
-      } else {
-        @fix_payments.row((name, arrangement)) == before.fix_payments.row((name, arrangement))
+  earned = @score(builder) - before.score(builder)
+  identical(@payments, before.payments)
+    and @fix_payments.sum_change(before.fix_payments, amount_paid) == earned
+    and every name: Name {
+      every arrangement: Arrangement {
+        if name == builder
+            and before.failures.row(arrangement) is some(failure)
+            and failure.is_fixed_by(@gates.links())
+            and before.owes_for_fixing(builder, arrangement, failure) {
+          @fix_payments.row((name, arrangement)) == failure.worth
+        } else {
+          @fix_payments.row((name, arrangement)) == before.fix_payments.row((name, arrangement))
+        }
       }
     }
-  }
 }
 
 // The known failures that these gates get right.
@@ -274,11 +289,52 @@ spec fn Fountain.fixed_by(self, links: [Link]) -> [(Arrangement, Failure)] {
 
 fn Fountain.finish_rebuilding(edit self, builder: Name, wrong_before: Size) -> Progress {
   fixed = @close_fixed_failures()
+  paid_before = fixed.count(((arrangement, _)) => @fix_payments.has((builder, arrangement)))
+  fixes = Fixes { count: fixed.size, points: @pay_for_fixes(builder, fixed) }
+  Progress { wrong_before, wrong_after: @count_wrong(), fixes, paid_before }
+}
 
-  // Nobody is paid twice for one failure, once for finding it and again for fixing it.
-  points = fixed.filter(entry => entry.1.finder != builder).sum(entry => entry.1.worth)
+// Returns the points paid. A builder's own failure earns nothing, and isn't recorded.
+fn Fountain.pay_for_fixes(edit self, builder: Name, fixed: [(Arrangement, Failure)]) -> Points {
+  owed = fixed.filter(((arrangement, failure)) => {
+    failure.finder != builder and not @fix_payments.has((builder, arrangement))
+  })
+
+  points = record_fixes(edit @fix_payments, builder, owed)
   @pay(builder, points)
-  Progress { wrong_before, wrong_after: @count_wrong(), fixes: Fixes { count: fixed.size, points } }
+  points
+}
+
+// Returns the total that has gone on record.
+fn record_fixes(
+  edit record: store.Table<(Name, Arrangement), Points>,
+  builder: Name,
+  owed: [(Arrangement, Failure)],
+) -> Points {
+  claim result == owed.sum(entry => entry.1.worth)
+  claim record.sum_change(old record, amount_paid) == result
+  claim every entry in owed { record.row((builder, entry.0)) == entry.1.worth }
+  claim every key: (Name, Arrangement) {
+    record.row(key) == (old record).row(key)
+      or ((old record).row(key) is none
+        and key.0 == builder
+        and owed.any(entry => entry.0 == key.1))
+  }
+
+  for done, (arrangement, failure) in owed {
+    invariant record.sum_change(old record, amount_paid) == owed[..done].sum(entry => entry.1.worth)
+    invariant every entry in owed[..done] { record.row((builder, entry.0)) == entry.1.worth }
+    invariant every key: (Name, Arrangement) {
+      record.row(key) == (old record).row(key)
+        or ((old record).row(key) is none
+          and key.0 == builder
+          and owed[..done].any(entry => entry.0 == key.1))
+    }
+
+    record.insert((builder, arrangement), failure.worth)
+  }
+
+  owed.sum(entry => entry.1.worth)
 }
 
 // Call this whenever a gate has come or gone. It returns the failures that now come out in order.

@@ -108,6 +108,71 @@ test "a failure is fixed when the gate that caused it wears out" {
     == [:wore_out(Link { height: 1, left: 0, right: 1 }), :fixed_by_wear(1)]
 }
 
+// ## A builder's pay
+
+// Has this player build the gate that fixes `wrong_row`, and take it out again.
+fn Fountain.fix_and_undo(edit self, builder: Name) -> Progress {
+  progress = @build(builder, its_fix)
+  _ = @remove(builder, its_fix)
+  progress
+}
+
+fn with_starting_gates() -> Fountain {
+  Fountain { ..with_players(), gates: gates.starting_gates() }
+}
+
+test "a builder who was paid for fixing an arrangement is still paid for finding it" {
+  var state = with_starting_gates()
+  _ = state.challenge("bo", wrong_row)
+  expect state.fix_and_undo("ann").fixes.points == 2
+  expect state.challenge("ann", wrong_row).verdict == :found(2)
+
+  // It's her own failure now, but it has still paid her for a fix before.
+  again = state.fix_and_undo("ann")
+  expect again.fixes == Fixes { count: 1, points: 0 } and again.paid_before == 1
+}
+
+test "an arrangement doesn't pay for a fix again when it comes back worth more" {
+  var state = with_starting_gates()
+  row: Row = [1, 3, 4, 5, 6, 2]
+  last_gate = Link { height: 3, left: 2, right: 5 }
+  expect state.challenge("bo", row).verdict == :found(2)
+  expect state.build("ann", last_gate).fixes.points == 2
+  _ = state.remove("ann", last_gate)
+
+  for (height, left, right) in [(1, 1, 3), (6, 2, 3)] {
+    _ = state.build("ann", Link { height, left, right })
+  }
+
+  _ = state.challenge("bo", row)
+  expect state.failures.get(arrangements.of(row))?.worth == 5
+  expect state.build("ann", last_gate).fixes == Fixes { count: 1, points: 0 }
+}
+
+test "a fix by wear doesn't use up the payment of the player whose row wore the gate out" {
+  var state = with_players()
+  harmful = Link { height: 1, left: 0, right: 1 }
+  for link in [Link { height: 2, left: 0, right: 2 }, harmful] { _ = state.build("ann", link) }
+  _ = state.challenge("bo", [3, 2, 1, 4, 5, 6])
+  for _ in 0..49 { _ = state.challenge("ann", [2, 1, 3, 4, 5, 6]) }
+  expect state.failures.size() == 0
+
+  _ = state.build("ann", harmful)
+  _ = state.challenge("bo", [3, 2, 1, 4, 5, 6])
+  expect state.remove("ann", harmful).fixes == Fixes { count: 1, points: 1 }
+}
+
+test "points from before fixes were recorded are kept, and don't count as payments" {
+  var before = with_starting_gates()
+  before.pay("ann", 10)
+  _ = before.challenge("bo", wrong_row)
+
+  var after = copy before, tx = saved_state.fake_tx("", Moment.epoch())
+  expect after.build("ann", its_fix).paid_before == 0 and after.points("ann") == 12
+  saved_state.run_rules(before, after, edit tx)
+  expect tx.broken_rule is none
+}
+
 // ## Returns
 
 // Runs one beat, and returns the failure that it released, if any.

@@ -47,6 +47,7 @@ test "a visitor is welcomed, may mistype, and can leave" {
   with_server(() => {
     expect exchange("ann", "")[0] == "Welcome to the Bubbling Number Fountain!"
     expect send("ann", "\r\nHELP\r").contains("join NAME KEY")
+    expect send("ann", "help").contains("at most once for finding it, and once for fixing it.")
     expect send("ann", "hlep") == "! That isn't a command. Try: help"
 
     reply = write_bytes("ann", "quit\nhelp\n", 1s)
@@ -443,6 +444,44 @@ test "a removal that fixes an arrangement also pays for it only once" {
     expect reward("ann", "remove 1 b d")
       == "You fixed 1 failure, and earn 0 points.\nYou've been paid before for fixing 1 of them."
     expect listen("bo") == ["* ann removed 1 B D, and fixed 1 failure for 0 points."]
+  })
+}
+
+test "whatever fails, an arrangement pays its builder exactly once" {
+  with_server(() => {
+    names: List<Text> = ["ann", "bo"]
+    returns = names.map(name => (name, join(name)))
+    _ = challenge("bo", "1 6 2 3 4 5")
+    simulate(() => {
+      for command in ["build 1 b d", "remove 1 b d"] { _ = send("ann", command) }
+    })
+
+    power_loss()
+    come_back(returns)
+    _ = send("ann", "remove 1 b d")
+    _ = challenge("bo", "1 6 2 3 4 5")
+    expect reward("ann", "build 1 b d").starts_with("You fixed 1 failure")
+    expect last_line(send("ann", "scores")) == "You have 2 points."
+  })
+}
+
+test "a builder who races on two connections is paid once for an arrangement" {
+  with_server(() => {
+    ann_returns = join("ann")
+    connect("again")
+    _ = send("again", ann_returns)
+    for name in ["bo", "cy"] { _ = join(name) }
+    _ = challenge("bo", "1 6 2 3 4 5")
+    simulate(only: [], () => {
+      _ = tasks.map([("ann", "1 b d"), ("again", "3 c f")], ((connection, gate)) => {
+        for _ in 0..2 {
+          for verb in ["build", "remove"] { _ = send(connection, "{verb} {gate}") }
+          _ = challenge(if connection == "ann" { "bo" } else { "cy" }, "1 6 2 3 4 5")
+        }
+      })
+    })
+
+    expect last_line(send("ann", "scores")) == "You have 2 points."
   })
 }
 

@@ -22,6 +22,7 @@ pub type Command =
 pub const help = """
   Rows of six numbers rise through tubes A to F. Each gate sends its smaller number left.
   Earn points by finding rows that surface out of order, or by fixing those of others.
+  An arrangement of numbers pays you at most once for finding it, and once for fixing it.
     join NAME               become a player, and get a key
     join NAME KEY           come back as that player
     look                    see the gates

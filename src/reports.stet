@@ -29,7 +29,9 @@ pub fn rebuilt(verb: Str, link: Link, progress: Progress) -> Text {
   text = "{verb} {gate_name(link)}. {quality(progress.wrong_after)} (it was {sorted_before})."
   Fixes { count, points } = progress.fixes
   if count == 0 { return text }
-  "{text}\nYou fixed {in_failures(count)}, and earn {in_points(points)}."
+  reward = "{text}\nYou fixed {in_failures(count)}, and earn {in_points(points)}."
+  if progress.paid_before == 0 { return reward }
+  "{reward}\nYou've been paid before for fixing {progress.paid_before} of them."
 }
 
 pub fn challenged(row: Row, judgment: Judgment) -> Text {
