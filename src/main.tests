@@ -720,3 +720,42 @@ test "a flood of building or of sign-ups is cut short" {
     expect joined.size == 101 and joined.count(line => line == too_fast) == 2
   })
 }
+
+// Waits until this long after `since`. Each exchange takes some time of its own.
+fn wait_until(elapsed: Duration, since: scenarios.Checkpoint) {
+  wait(elapsed - Duration.from_ms(checkpoint().at - since.at))
+}
+
+test "a builder who has used up their moves gets another after two seconds" {
+  with_server(() => {
+    _ = join("ann")
+    since = checkpoint()
+    burst = exchange("ann", "build 8 a b\nremove 8 a b\n".repeat(12))
+    expect burst.size == 24 and not burst.any(line => line.starts_with("!"))
+
+    wait_until(1s, since)
+    expect send("ann", "build 8 a b") == too_fast
+
+    wait_until(2s, since)
+    replies = exchange("ann", "build 8 a b\nremove 8 a b\n")
+    expect replies is [built, refused] and built.starts_with("Built 8 A B.") and refused == too_fast
+  })
+}
+
+test "an address that has used up its sign-ups gets another after a minute" {
+  with_server(() => {
+    connect("class")
+    since = checkpoint()
+    burst = exchange("class", List.filled_by(100, i => "join p{i}\n").join(""))
+    expect burst.count(line => line.starts_with("Welcome, p")) == 100
+
+    wait_until(59s, since)
+    expect send("class", "join x") == too_fast
+
+    wait_until(1m, since)
+    replies = exchange("class", "join x\njoin y\n").filter(line => not line.starts_with("*"))
+    expect replies is [joined, refused]
+      and joined.starts_with("Welcome, x.")
+      and refused == too_fast
+  })
+}
