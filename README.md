@@ -109,7 +109,8 @@ Whole games are compared with a plain model, which covers the amounts paid, wear
 news, and which row each beat releases. The real server is run on a simulated network and disk, for
 parsing, signing in, pictures, returns, news, pace, races, and points that survive a crash. A script
 has the built server pay for all 719 failures in front of 500 watchers, and keep serving a player
-while 400 clients try to fill its memory.
+while 400 clients try to fill its memory. It then has one builder fix all 719, and after a kill fix
+them again for nothing.
 
 The limit on wrong keys is tested apart from the server, since it spares local addresses and every
 test's client has one.

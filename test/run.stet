@@ -1,6 +1,6 @@
 // Plays the largest game on the built server, over real sockets: every gate wears out, all 719
 // failures are found in front of a crowd, with a kill partway, a flood of clients asks for them,
-// and one builder fixes them all.
+// and one builder fixes them all, and then all again for nothing.
 // It's run in an empty folder, with the program's path in PROGRAM and a free port in PORT.
 import exec
 import net
@@ -112,6 +112,28 @@ fn play_through_a_flood() {
   stop_cleanly(server)
 }
 
+fn for_every_gate(verb: Str) -> Text { perfect_gates.map(gate => "{verb} {gate}").join("\n") }
+
+// The mender takes their gates out, and others find every failure again. After a kill, fixing
+// those earns the mender nothing more.
+fn mend_again(sign_in: Str, challenges: [Text]) {
+  first_server = start_server("1h")
+  must_contain(visit("{sign_in}\n{for_every_gate("remove")}\nlook"), "sorts 1 of the 720")
+  _ = release_together("again", challenges[..360])
+  _ = exec.stop(first_server, :kill, 10s)
+
+  server = start_server("1h")
+  _ = release_together("more", challenges[360..])
+  mended = visit("{sign_in}\nlook\n{for_every_gate("build")}\nscores")
+  must_contain(mended, "has 719 failures to fix.")
+  must_contain(mended, "You have 719 points.")
+  paid_before = mended.lines()
+    .filter_map(line => line.strip_prefix("You've been paid before for fixing "))
+    .sum(rest => rest.cut(' ').0.to_int() else panic("no count in {rest}"))
+  if paid_before != 719 { panic("{paid_before} failures had paid before") }
+  stop_cleanly(server)
+}
+
 fn main() {
   challenges = all_challenges()
   first_server = start_server("10ms")
@@ -131,10 +153,12 @@ fn main() {
 
   server = start_server("1s")
   watchers = gather_watchers()
-  mended =
-    visit("join mender\n{perfect_gates.map(gate => "build {gate}").join("\n")}\nscores\nlook")
+  mended = visit("join mender\n{for_every_gate("build")}\nscores\nlook")
   must_contain(mended, "You have 719 points.")
   must_contain(mended, "sorts 720 of the 720 arrangements, and has 0 failures to fix.")
   _ = read_until(watchers[0], "* mender built 5 D E")
   stop_cleanly(server)
+
+  sign_in = mended.cut_text("keep this line: ").1 else panic("no key in {mended}")
+  mend_again(sign_in.cut('\n').0, challenges)
 }
