@@ -1,21 +1,7 @@
 # Notes
 
 ## Open questions
-- **What makes a failure "already known"?** Here it's the row's arrangement and not its numbers, so
-  `20 10 30 40 50 60` is the same failure as `2 1 3 4 5 6`. It's known to everyone until it's fixed.
-  Gates wear out, so a fixed arrangement can fail again. It then pays a new finder, but never a
-  player whom it has paid before. If it were known for good, the game would end after 719 finds.
-- **How long does a row take to rise?** Here it takes no time: it's released, judged and paid for in
-  one step, and then drawn height by height. So no gate can change under a rising row.
-- **Who may take a gate out?** The spec doesn't say. Here its builder may, and anyone may once it's
-  idle. That doesn't stop a vandal. A copy built just under a working gate makes that one idle, and
-  then both can be removed. And a useless gate never goes idle if its builder keeps rebuilding it.
-  The alternative is to let anyone remove any gate that the fountain sorts as well without.
-- **May one person have several names?** Nothing stops it, and the pace is kept for each name. So
-  one connection can sign up 100 names and release 500 rows in a moment, which wears out all the
-  starting gates and claims over 400 failures. Names and their payments are never freed, and one
-  address can use up all the names in ten weeks. A pace for each address would slow that, and a
-  classroom too.
+None.
 
 ## Rules that must always hold
 1. Every row leaves with exactly the numbers it started with.
@@ -33,6 +19,13 @@
 
 ## Other rules
 - A new fountain starts with ten of the twelve gates that would sort every row. They have no builder.
+- A row rises at once. It's released, judged and paid for in one step, and then drawn height by
+  height, so no gate can change under it.
+- A failure is known by its arrangement, until every row with that arrangement comes out in order.
+  So `20 10 30 40 50 60` is the same failure as `2 1 3 4 5 6`. If it fails again later, it pays a
+  finder whom it hasn't yet paid for finding it.
+- Only its builder may remove a gate, unless it's idle.
+- One person may have several names, and the pace is kept for each name.
 - Equal numbers are allowed in a row. In its arrangement, they count from left to right.
 - A failure is worth 10 points if the gates got at most 36 arrangements wrong at its release, 5 for
   at most 120, 2 for at most 360, and otherwise 1.
@@ -50,8 +43,8 @@
 - Every row wears the gates, including a challenge that earns nothing. A gate finishes its last swap.
 - Any swap ends a gate's idleness, but only random rows count toward it.
 - The fountain rests while nobody is connected.
-- A name is 1 to 16 letters or digits, and case never matters. There's room for 100,000. A lost key
-  can't be replaced, even if the reply that carried it never arrived.
+- A name is 1 to 16 letters or digits, and case never matters. There's room for 100,000, and none is
+  ever freed. A lost key can't be replaced, even if the reply that carried it never arrived.
 - A sign-up that may not have been saved still gives its key, but doesn't sign the connection in.
 - A player may challenge 5 times at once and then every 5 seconds, and build or remove 24 times at
   once and then every 2 seconds. An address may sign up 100 names at once and then one a minute.

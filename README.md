@@ -29,6 +29,15 @@ connection isn't encrypted.
     Built 1 B D. The fountain sorts 576 of the 720 arrangements (it was 468).
     You fixed 1 failure, and earn 0 points.
 
+## Limits
+The game is for people who mean well. If you run a server, know that:
+- One person may have several names, each with its own pace and its own payments. Someone with many
+  can wear out the gates and claim most failures in a moment. One address can sign up 100 at once,
+  and names are never freed.
+- A vandal can idle a good gate, by building a copy just under it, and then remove both. They can
+  also keep a useless gate from going idle, by rebuilding it.
+- A local or private address can take every connection.
+
 ## How to play
 | Command | What it does |
 |-|-|

@@ -1,5 +1,5 @@
 // How often a player may act, so that a script has less of an edge over a person. Moves are counted
-// by name, so someone with many names has many times the allowance (see NOTES.md).
+// by name, so someone with many names has many times the allowance (see README.md).
 import server/rate { Rate }
 import ./refusal { Refusal }
 
