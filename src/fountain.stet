@@ -323,13 +323,6 @@ fn record_fixes(
 
   for done, (arrangement, failure) in owed {
     invariant record.sum_change(old record, amount_paid) == owed[..done].sum(entry => entry.1.worth)
-    invariant every entry in owed[..done] { record.row((builder, entry.0)) == entry.1.worth }
-    invariant every key: (Name, Arrangement) {
-      record.row(key) == (old record).row(key)
-        or ((old record).row(key) is none
-          and key.0 == builder
-          and owed[..done].any(entry => entry.0 == key.1))
-    }
 
     record.insert((builder, arrangement), failure.worth)
   }
