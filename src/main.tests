@@ -485,6 +485,22 @@ test "a builder who races on two connections is paid once for an arrangement" {
   })
 }
 
+test "a failure that's found again amid a fix and its undoing pays its builder once" {
+  with_server(() => {
+    for name in ["ann", "bo"] { _ = join(name) }
+    _ = challenge("bo", "1 6 2 3 4 5")
+    _ = simulate(
+      only: [],
+      () => tasks.all(
+        () => send("ann", "build 1 b d\nremove 1 b d\nbuild 1 b d"),
+        () => send("bo", "challenge 1 6 2 3 4 5\nchallenge 1 6 2 3 4 5"),
+      ),
+    )
+
+    expect last_line(send("ann", "scores")) == "You have 2 points."
+  })
+}
+
 test "whatever fails, a fix and its pay are saved together, and kept if they were confirmed" {
   with_server(() => {
     ann_returns = join("ann")
