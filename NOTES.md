@@ -12,10 +12,14 @@ None.
 5. A failure keeps returning until every row with its arrangement comes out in order, and no longer.
 6. A gate wears only when it swaps, and nobody else can take mine out unless it's idle.
 7. Nobody else can play under my name, and the points that I've been told of are never lost.
-8. A build or a removal pays its builder, and nobody else, exactly the worth of the other players'
-   failures that it fixed and that haven't paid them for a fix before. No arrangement ever pays the
-   same player twice for fixing it, even across a crash.
+8. A build, a removal or a commit pays its builder, and nobody else, exactly the worth of the other
+   players' failures that it fixed and that haven't paid them for a fix before. No arrangement ever
+   pays the same player twice for fixing it, even across a crash.
 9. My key is shown to nobody but me, and is never saved or logged.
+10. A commit happens whole or not at all, even across a crash, and no row ever meets half of one.
+    Only its final gates decide which failures are fixed.
+11. Planning changes no gate, failure, score or news.
+12. If nothing has changed since the forecast, a commit sorts, fixes and pays exactly what it said.
 
 ## Other rules
 - A new fountain starts with ten of the twelve gates that would sort every row. They have no builder.
@@ -29,8 +33,8 @@ None.
 - Equal numbers are allowed in a row. In its arrangement, they count from left to right.
 - A failure is worth 10 points if the gates got at most 36 arrangements wrong at its release, 5 for
   at most 120, 2 for at most 360, and otherwise 1.
-- A failure is fixed as soon as a gate is built, removed or worn out so that its arrangement would
-  come out in order. Nobody is paid for a fix by wear.
+- A failure is fixed as soon as a build, a removal, a commit or wear leaves gates that would sort its
+  arrangement. Nobody is paid for a fix by wear.
 - Only a fix that paid me uses up my one payment for that arrangement. Fixes from before they were
   kept on record don't count.
 - A fix that pays nothing is still counted in the reply and the news, with the points really paid.
@@ -49,6 +53,16 @@ None.
 - A player may challenge 5 times at once and then every 5 seconds, and build or remove 24 times at
   once and then every 2 seconds. An address may sign up 100 names at once and then one a minute.
   A move that's refused for another reason still counts, and a restart resets the counts.
+- A trial or a commit of a blocked plan counts toward the pace in full, as a refused build does, and
+  is refused as too fast if it's that too. With an empty plan it's refused as empty, and is free.
+- Every `plan` command needs a name, and so does `commit`. A badly written one is refused for that
+  first.
+- A new step is refused first for a blocked plan, then for a full one, and then for its own reason.
+- A step names a place, and not one gate. So a planned removal takes whichever gate is there at the
+  commit, if I may remove it then.
+- Joining again under the same name empties my plan too. A join that's refused, or that may not have
+  been saved, doesn't.
+- A commit that couldn't be saved, or that may not have been, leaves the plan as it was.
 - A key of 16 bytes or more is always checked. A public address may try 30 shorter ones, and then
   one every 2 seconds.
 - `scores` shows the ten best players, with ties in order of name.
