@@ -289,17 +289,28 @@ spec fn Fountain.fixed_by(self, links: [Link]) -> [(Arrangement, Failure)] {
 
 fn Fountain.finish_rebuilding(edit self, builder: Name, wrong_before: Size) -> Progress {
   fixed = @close_fixed_failures()
-  paid_before = fixed.count(((arrangement, _)) => @fix_payments.has((builder, arrangement)))
+  paid_before = @count_paid_before(builder, fixed)
   fixes = Fixes { count: fixed.size, points: @pay_for_fixes(builder, fixed) }
   Progress { wrong_before, wrong_after: @count_wrong(), fixes, paid_before }
 }
 
-// Returns the points paid. A builder's own failure earns nothing, and isn't recorded.
-fn Fountain.pay_for_fixes(edit self, builder: Name, fixed: [(Arrangement, Failure)]) -> Points {
-  owed = fixed.filter(((arrangement, failure)) => {
+fn Fountain.count_paid_before(self, builder: Name, fixed: [(Arrangement, Failure)]) -> Size {
+  fixed.count(((arrangement, _)) => @fix_payments.has((builder, arrangement)))
+}
+
+fn Fountain.owed_to(
+  self,
+  builder: Name,
+  fixed: [(Arrangement, Failure)],
+) -> List<(Arrangement, Failure)> {
+  fixed.filter(((arrangement, failure)) => {
     failure.finder != builder and not @fix_payments.has((builder, arrangement))
   })
+}
 
+// Returns the points paid. A builder's own failure earns nothing, and isn't recorded.
+fn Fountain.pay_for_fixes(edit self, builder: Name, fixed: [(Arrangement, Failure)]) -> Points {
+  owed = @owed_to(builder, fixed)
   points = record_fixes(edit @fix_payments, builder, owed)
   @pay(builder, points)
   points
@@ -356,6 +367,21 @@ spec fn if_unfixed(known: Failure?, links: [Link]) -> Failure? {
 }
 
 pub fn Fountain.count_wrong(self) -> Size { arrangements.count_wrong(@gates.links()) }
+
+// ## Plans
+
+// What it would do if this builder's next move left these gates.
+pub fn Fountain.forecast(self, builder: Name, planned: Gates) -> Progress {
+  links = planned.links()
+  fixed = @failures.all().to_list().filter(((_, failure)) => failure.is_fixed_by(links))
+  points = @owed_to(builder, fixed).sum(entry => entry.1.worth)
+  Progress {
+    wrong_before: @count_wrong(),
+    wrong_after: arrangements.count_wrong(links),
+    fixes: Fixes { count: fixed.size, points },
+    paid_before: @count_paid_before(builder, fixed),
+  }
+}
 
 // ## Challenges
 

@@ -775,3 +775,121 @@ test "an address that has used up its sign-ups gets another after a minute" {
       and refused == too_fast
   })
 }
+
+// ## Planning
+
+const empty_plan = "! Your plan is empty. Try: plan build 3 A D"
+
+// Ann and bo join, and bo finds two failures. 1 B D fixes the first, and 3 C F the second.
+fn find_two_failures() {
+  for name in ["ann", "bo"] { _ = join(name) }
+  for row in ["1 6 2 3 4 5", "1 2 4 5 6 3"] {
+    expect challenge("bo", row).ends_with("and earn 2 points!")
+  }
+}
+
+fn plan(connection: Str, steps: [Str]) {
+  for step in steps { expect send(connection, "plan {step}").starts_with("Step ") }
+}
+
+fn planned_steps(connection: Str) -> List<Text> {
+  exchange(connection, "plan\n").filter(line => line.starts_with("Step "))
+}
+
+test "a plan is forecast and drawn for its builder, and nothing changes for anyone" {
+  with_server(() => {
+    find_two_failures()
+    seen = exchange("bo", "watch\nlook\nfailures\nscores\n")
+    expect send("ann", "plan build 1 d b") == """
+      Step 1: build 1 B D.
+      The plan would sort 576 of the 720 arrangements (now 468), and fix 1 failure for 2 points.
+      """
+    expect send("ann", "plan build 3 c f") == """
+      Step 2: build 3 C F.
+      The plan would sort 720 of the 720 arrangements (now 468), and fix 2 failures for 4 points.
+      """
+    expect send("ann", "plan") == """
+      Step 1: build 1 B D.
+      Step 2: build 3 C F.
+                A   B   C   D   E   F
+      surface ~~~~~~~~~~~~~~~~~~~~~~~~
+            8   |   |   |   |   |   |
+            7   |   |   |   |   |   |
+            6   |   |   |   |   |   |
+            5   |   o===o   |   |   |   5 B C  50 swaps left
+                |   |   |   o===o   |   5 D E  48 swaps left
+            4   o===o   |   |   |   |   4 A B  50 swaps left
+                |   |   o===o   |   |   4 C D  49 swaps left
+                |   |   |   |   o===o   4 E F  49 swaps left
+            3   o===========o   |   |   3 A D  50 swaps left
+                |   |   o===========o   3 C F  50 swaps left  by ann
+            2   |   o===o   |   |   |   2 B C  49 swaps left
+                |   |   |   o===o   |   2 D E  50 swaps left
+            1   o===================o   1 A F  50 swaps left
+                |   o=======o   |   |   1 B D  50 swaps left  by ann
+                |   |   o=======o   |   1 C E  50 swaps left
+      The plan would sort 720 of the 720 arrangements (now 468), and fix 2 failures for 4 points.
+      """
+    expect exchange("bo", "watch\nlook\nfailures\nscores\n") == seen
+  })
+}
+
+test "planning needs a name, and a step is refused as the real move would be" {
+  with_server(() => {
+    connect("visitor")
+    for command in ["plan build 8 a b", "plan", "plan drop 1", "plan clear"] {
+      expect send("visitor", command) == "! You need a name for that. Try: join NAME"
+    }
+
+    _ = join("ann")
+    expect send("ann", "plan remove 1 a f")
+      == "! Only its builder can remove that gate, unless it goes idle."
+    expect send("ann", "plan remove 8 a b") == "! There's no such gate. Try: look"
+    expect send("ann", "plan build 8 a b") == """
+      Step 1: build 8 A B.
+      The plan would sort 468 of the 720 arrangements (now 468), and fix 0 failures for 0 points.
+      """
+    expect send("ann", "plan build 8 b c")
+      == "! One of those tubes already has a gate at that height."
+    expect send("ann", "plan drop 2") == "! There's no such step. Try: plan"
+    expect send("ann", "plan clear all")
+      == "! Try: plan, plan build, plan remove, plan try, plan drop, plan clear, or commit"
+    expect planned_steps("ann") == ["Step 1: build 8 A B."]
+  })
+}
+
+test "a drop renumbers the later steps and may block one, and a plan can be cleared" {
+  with_server(() => {
+    _ = join("ann")
+    plan("ann", ["build 8 a b", "build 7 a b", "remove 8 a b"])
+    expect send("ann", "plan drop 1") == "Dropped step 1."
+    blocked = "! Step 2 is blocked. There's no such gate. Try: look"
+    expect send("ann", "plan build 6 a b") == blocked
+    expect send("ann", "plan") == "Step 1: build 7 A B.\nStep 2: remove 8 A B.\n{blocked}"
+
+    _ = send("ann", "build 8 a b")
+    expect send("ann", "plan build 6 a b").starts_with("Step 3: build 6 A B.")
+    for _ in 0..2 { expect send("ann", "plan clear") == "Your plan is empty." }
+    expect send("ann", "plan") == empty_plan
+  })
+}
+
+test "a plan is one connection's, and lasts until that joins again or closes" {
+  with_server(() => {
+    ann_returns = join("ann")
+    plan("ann", ["build 8 a b"])
+    connect("second")
+    _ = send("second", ann_returns)
+    expect send("second", "plan") == empty_plan
+    expect send("ann", "join ann").starts_with("! That name is taken.")
+    expect planned_steps("ann") == ["Step 1: build 8 A B."]
+
+    if each(false, true) {
+      close("ann")
+      connect("ann")
+    }
+
+    expect send("ann", each(ann_returns, "join bo")).starts_with("Welcome")
+    expect send("ann", "plan") == empty_plan
+  })
+}

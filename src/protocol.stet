@@ -1,5 +1,6 @@
 // Turns a player's line into a command. Case doesn't matter.
 import ./arrangements { Arrangement }
+import ./plans { Step }
 import ./players { Name }
 import ./refusal { Refusal }
 import ./tubes { Bubble, Height, Link, Row, Tube }
@@ -12,12 +13,15 @@ pub type Command =
   | look
   | build(Link)
   | remove(Link)
+  | plan(PlanCommand)
   | challenge(Row)
   | failures
   | replay(Arrangement)
   | scores
   | watch
   | unwatch
+
+pub type PlanCommand = show | add(Step) | drop(number: Int) | clear
 
 pub const help = """
   Rows of six numbers rise through tubes A to F. Each gate sends its smaller number left.
@@ -28,6 +32,11 @@ pub const help = """
     look                    see the gates
     build 3 A D             connect tubes A and D at height 3
     remove 3 A D            take out a gate of your own, or an idle one
+    plan build 3 A D        add a step to your private plan, and see what it would do
+    plan remove 3 A D       add a removal to it
+    plan                    see its steps, and the gates that they would leave
+    plan drop 2             take out that step
+    plan clear              take out every step
     challenge 6 5 4 3 2 1   release a row of your own
     failures                list the rows that are waiting for a fix
     replay 213456           see that failure rise, height by height
@@ -47,6 +56,7 @@ pub fn parse(line: [u8]) -> Command fails Refusal {
     "look" => :look
     "build" => :build(parse_link(arguments) else fail Refusal.gate_usage)
     "remove" => :remove(parse_link(arguments) else fail Refusal.gate_usage)
+    "plan" => :plan(parse_plan(arguments))
     "challenge" => :challenge(parse_row(arguments) else fail Refusal.row_usage)
     "failures" => :failures
     "replay" => :replay(parse_arrangement(arguments) else fail Refusal.replay_usage)
@@ -62,6 +72,18 @@ fn parse_join(arguments: [Str]) -> Command? {
     [name] => :sign_up(try Name.of(name))
     [name, key] => :sign_in(try Name.of(name), key)
     else => none
+  }
+}
+
+fn parse_plan(words: [Str]) -> PlanCommand {
+  match words {
+    [] => :show
+    ["build", ..] => :add(:build(parse_link(words[1..]) else fail Refusal.gate_usage))
+    ["remove", ..] => :add(:remove(parse_link(words[1..]) else fail Refusal.gate_usage))
+    ["drop", number] => :drop(number.to_int() else fail Refusal.no_such_step)
+    ["drop", ..] => fail Refusal.no_such_step
+    ["clear"] => :clear
+    else => fail Refusal.plan_usage
   }
 }
 
@@ -108,3 +130,8 @@ expect parse(
 
 expect parse("replay 213456") == :replay(Arrangement(213456))
 expect parse(each("replay", "replay x", "replay 2 1 3 4 5 6")) fails :replay_usage
+
+expect parse("PLAN Remove 8 f a") == :plan(:add(:remove(Link { height: 8, left: 0, right: 5 })))
+expect parse("plan {each("build", "remove")} {each("", "9 a b", "1 a b c")}") fails :gate_usage
+expect parse("plan drop {each("", "x", "1 2", "1.0", "99999999999999999999")}") fails :no_such_step
+expect parse("plan {each("look", "commit", "clear 1", "3 a d")}") fails :plan_usage

@@ -14,6 +14,8 @@ pub table Refusal | message: Str {
   row_usage       | "Give six numbers from 0 to 99, as in: challenge 6 5 4 3 2 1"
   replay_usage    | "Give a failure's number, as in: replay 213456"
   no_such_failure | "There's no such failure, or it has been fixed. Try: failures"
+  plan_usage      | "Try: plan, plan build, plan remove, plan try, plan drop, plan clear, or commit"
+  empty_plan      | "Your plan is empty. Try: plan build 3 A D"
   plan_full       | "A plan has room for 24 steps."
   no_such_step    | "There's no such step. Try: plan"
   too_fast        | "Not so fast. Wait a little, and try again."

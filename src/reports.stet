@@ -2,6 +2,7 @@
 import ./arrangements { Arrangement, Points }
 import ./fountain { Fixes, Fountain, Judgment, Progress }
 import ./pictures { gate_name }
+import ./plans { Blocked, Plan, Step }
 import ./players { Name }
 import ./refusal { Refusal }
 import ./tubes { Link, Row }
@@ -32,6 +33,32 @@ pub fn rebuilt(verb: Str, link: Link, progress: Progress) -> Text {
   reward = "{text}\nYou fixed {in_failures(count)}, and earn {in_points(points)}."
   if progress.paid_before == 0 { return reward }
   "{reward}\nYou've been paid before for fixing {progress.paid_before} of them."
+}
+
+fn step_line(number: Int, step: Step) -> Text {
+  match step {
+    :build(link) => "Step {number}: build {gate_name(link)}."
+    :remove(link) => "Step {number}: remove {gate_name(link)}."
+  }
+}
+
+fn forecast_line(forecast: Progress) -> Text {
+  sorted = "{arrangement_count - forecast.wrong_after} of the {arrangement_count} arrangements"
+  sorted_now = arrangement_count - forecast.wrong_before
+  fixed = "{in_failures(forecast.fixes.count)} for {in_points(forecast.fixes.points)}"
+  "The plan would sort {sorted} (now {sorted_now}), and fix {fixed}."
+}
+
+pub fn step_added(number: Int, step: Step, forecast: Progress) -> Text {
+  "{step_line(number, step)}\n{forecast_line(forecast)}"
+}
+
+pub fn blocked(step: Blocked) -> Text { "! Step {step.number} is blocked. {step.reason.message}" }
+
+pub fn look_at_plan(state: Fountain, builder: Name, plan: Plan) -> Text {
+  steps = List.filled_by(plan.steps.size, i => step_line(i + 1, plan.steps[i])).join("\n")
+  planned = plan.applied_to(state.gates, builder) catch step { return "{steps}\n{blocked(step)}" }
+  "{steps}\n{pictures.of_gates(planned)}\n{forecast_line(state.forecast(builder, planned))}"
 }
 
 pub fn challenged(row: Row, judgment: Judgment) -> Text {

@@ -7,8 +7,9 @@ import server/rate { Rate }
 import ./bulletins { Audience }
 import ./fountain { Fountain, Judgment, Progress, database, save }
 import ./pace
+import ./plans { Blocked, Plan }
 import ./players { Name }
-import ./protocol { Command }
+import ./protocol { Command, PlanCommand }
 import ./pump { Crowd }
 import ./refusal { Refusal }
 import ./reports
@@ -34,6 +35,7 @@ type Session {
   address_key: u64,
   events_seen: Int,
   player: Name? = none,
+  plan: Plan = Plan(),
   is_watching: Bool = false,
   has_sent_command: Bool = false,
   is_over: Bool = false,
@@ -110,6 +112,7 @@ fn Session.answer(edit self, line: [u8], socket: net.Conn) -> Text {
   @run(protocol.parse(line), socket) catch e {
     match e {
       Refusal(reason) => @refuse(reason)
+      Blocked(step) => reports.blocked(step)
       SignUpInDoubt(doubt) => {
         Log.line("can't save a sign-up: {doubt.cause}")
         "! That may not have been saved. In case it was, {reminder(doubt.name, doubt.key)}"
@@ -185,9 +188,33 @@ fn Session.run(edit self, command: Command, socket: net.Conn) -> Text {
       builder = @take_turn(pace.rebuilding)
       reports.rebuilt("Removed", link, save(state => state.remove(builder, link)))
     }
+    :plan(planning) => @work_on_plan(planning)
     :challenge(row) => {
       challenger = @take_turn(pace.challenges)
       reports.challenged(row, save(state => state.challenge(challenger, row)))
+    }
+  }
+}
+
+fn Session.work_on_plan(edit self, command: PlanCommand) -> Text {
+  builder = @player else fail Refusal.not_joined
+  state = database.state()
+  match command {
+    :show => {
+      if @plan.steps.is_empty() { fail Refusal.empty_plan }
+      reports.look_at_plan(state, builder, @plan)
+    }
+    :add(step) => {
+      planned = @plan.add(step, state.gates, builder)
+      reports.step_added(@plan.steps.size, step, state.forecast(builder, planned))
+    }
+    :drop(number) => {
+      @plan.drop(number)
+      "Dropped step {number}."
+    }
+    :clear => {
+      @plan = Plan()
+      "Your plan is empty."
     }
   }
 }
@@ -221,6 +248,7 @@ fn Session.sign_up(edit self, name: Name) -> Text {
   }
 
   @player = name
+  @plan = Plan()
   "Welcome, {name}. To come back, {reminder(name, key)}"
 }
 
@@ -240,6 +268,7 @@ fn Session.sign_in(edit self, name: Name, key: Str, socket: net.Conn) -> Text {
     :try_later => fail Refusal.too_fast
   }
 
+  @plan = Plan()
   "Welcome back, {name}."
 }
 
