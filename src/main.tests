@@ -796,13 +796,24 @@ fn planned_steps(connection: Str) -> List<Text> {
   exchange(connection, "plan\n").filter(line => line.starts_with("Step "))
 }
 
-test "a plan is forecast and drawn for its builder, and nothing changes for anyone" {
+test "a plan is forecast, tried and drawn for its builder, and nothing changes for anyone" {
   with_server(() => {
     find_two_failures()
     seen = exchange("bo", "watch\nlook\nfailures\nscores\n")
     expect send("ann", "plan build 1 d b") == """
       Step 1: build 1 B D.
       The plan would sort 576 of the 720 arrangements (now 468), and fix 1 failure for 2 points.
+      """
+    expect send("ann", "plan try 1 2 4 5 6 3") == """
+                A   B   C   D   E   F
+      surface   1   2   4   3   5   6   OUT OF ORDER
+            5   1   2   4 ( 3)( 5)  6   D<>E
+            4   1   2   4   5 ( 3)( 6)  E<>F
+            3   1   2   4   5   6   3
+            2   1   2   4   5   6   3
+            1   1   2   4   5   6   3
+      release   1   2   4   5   6   3
+      That was only a trial.
       """
     expect send("ann", "plan build 3 c f") == """
       Step 2: build 3 C F.
@@ -837,7 +848,13 @@ test "a plan is forecast and drawn for its builder, and nothing changes for anyo
 test "planning needs a name, and a step is refused as the real move would be" {
   with_server(() => {
     connect("visitor")
-    for command in ["plan build 8 a b", "plan", "plan drop 1", "plan clear"] {
+    for command in [
+      "plan build 8 a b",
+      "plan",
+      "plan try 6 5 4 3 2 1",
+      "plan drop 1",
+      "plan clear",
+    ] {
       expect send("visitor", command) == "! You need a name for that. Try: join NAME"
     }
 
@@ -865,6 +882,7 @@ test "a drop renumbers the later steps and may block one, and a plan can be clea
     expect send("ann", "plan drop 1") == "Dropped step 1."
     blocked = "! Step 2 is blocked. There's no such gate. Try: look"
     expect send("ann", "plan build 6 a b") == blocked
+    expect send("ann", "plan try 6 5 4 3 2 1") == blocked
     expect send("ann", "plan") == "Step 1: build 7 A B.\nStep 2: remove 8 A B.\n{blocked}"
 
     _ = send("ann", "build 8 a b")
@@ -891,5 +909,31 @@ test "a plan is one connection's, and lasts until that joins again or closes" {
 
     expect send("ann", each(ann_returns, "join bo")).starts_with("Welcome")
     expect send("ann", "plan") == empty_plan
+  })
+}
+
+test "a trial meets the planned gates, and doesn't find a failure" {
+  with_server(() => {
+    _ = join("ann")
+    plan("ann", ["build 1 b d"])
+    expect send("ann", "plan try 1 6 2 3 4 5").contains("in order")
+    expect send("ann", "plan try 1 2 4 5 6 3").contains("OUT OF ORDER")
+    expect challenge("ann", "1 2 4 5 6 3") == "You found failure 124563, and earn 2 points!"
+  })
+}
+
+test "a trial counts as a challenge, unless there's no plan to try" {
+  with_server(() => {
+    _ = join("ann")
+    trials = "plan try 6 5 4 3 2 1\n".repeat(5)
+    expect exchange("ann", trials).count(line => line == empty_plan) == 5
+
+    plan("ann", ["build 8 a b"])
+    is_blocked = each(false, true)
+    if is_blocked { _ = send("ann", "build 8 a b") }
+    ending = if is_blocked { "! Step 1 is blocked." } else { "That was only a trial." }
+    expect exchange("ann", trials).count(line => line.starts_with(ending)) == 5
+    expect challenge("ann", "6 5 4 3 2 1") == too_fast
+    expect send("ann", "plan try 6 5 4 3 2 1") == too_fast
   })
 }

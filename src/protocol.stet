@@ -21,7 +21,7 @@ pub type Command =
   | watch
   | unwatch
 
-pub type PlanCommand = show | add(Step) | drop(number: Int) | clear
+pub type PlanCommand = show | add(Step) | trial(Row) | drop(number: Int) | clear
 
 pub const help = """
   Rows of six numbers rise through tubes A to F. Each gate sends its smaller number left.
@@ -35,6 +35,7 @@ pub const help = """
     plan build 3 A D        add a step to your private plan, and see what it would do
     plan remove 3 A D       add a removal to it
     plan                    see its steps, and the gates that they would leave
+    plan try 6 5 4 3 2 1    see a row rise through those gates
     plan drop 2             take out that step
     plan clear              take out every step
     challenge 6 5 4 3 2 1   release a row of your own
@@ -80,6 +81,7 @@ fn parse_plan(words: [Str]) -> PlanCommand {
     [] => :show
     ["build", ..] => :add(:build(parse_link(words[1..]) else fail Refusal.gate_usage))
     ["remove", ..] => :add(:remove(parse_link(words[1..]) else fail Refusal.gate_usage))
+    ["try", ..] => :trial(parse_row(words[1..]) else fail Refusal.row_usage)
     ["drop", number] => :drop(number.to_int() else fail Refusal.no_such_step)
     ["drop", ..] => fail Refusal.no_such_step
     ["clear"] => :clear
@@ -133,5 +135,6 @@ expect parse(each("replay", "replay x", "replay 2 1 3 4 5 6")) fails :replay_usa
 
 expect parse("PLAN Remove 8 f a") == :plan(:add(:remove(Link { height: 8, left: 0, right: 5 })))
 expect parse("plan {each("build", "remove")} {each("", "9 a b", "1 a b c")}") fails :gate_usage
+expect parse("plan try {each("", "1 2 3 4 5", "1 2 3 4 5 100")}") fails :row_usage
 expect parse("plan drop {each("", "x", "1 2", "1.0", "99999999999999999999")}") fails :no_such_step
 expect parse("plan {each("look", "commit", "clear 1", "3 a d")}") fails :plan_usage

@@ -61,6 +61,10 @@ pub fn look_at_plan(state: Fountain, builder: Name, plan: Plan) -> Text {
   "{steps}\n{pictures.of_gates(planned)}\n{forecast_line(state.forecast(builder, planned))}"
 }
 
+pub fn tried(links: [Link], row: Row) -> Text {
+  "{pictures.of_ascent(links, row)}\nThat was only a trial."
+}
+
 pub fn challenged(row: Row, judgment: Judgment) -> Text {
   arrangement = arrangements.of(row)
   verdict = match judgment.verdict {

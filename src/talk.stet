@@ -208,6 +208,11 @@ fn Session.work_on_plan(edit self, command: PlanCommand) -> Text {
       planned = @plan.add(step, state.gates, builder)
       reports.step_added(@plan.steps.size, step, state.forecast(builder, planned))
     }
+    :trial(row) => {
+      if @plan.steps.is_empty() { fail Refusal.empty_plan }
+      pace.keep_to(pace.challenges, builder)
+      reports.tried(@plan.applied_to(state.gates, builder).links(), row)
+    }
     :drop(number) => {
       @plan.drop(number)
       "Dropped step {number}."
