@@ -4,6 +4,7 @@ import ./arrangements
 import ./fountain { Fixes, Judgment }
 import ./news { Event, News }
 import ./pictures { gate_name }
+import ./plans { Step }
 import ./players { Name }
 import ./reports { in_failures, in_points, numbers }
 import ./tubes { Link, Row }
@@ -31,8 +32,8 @@ pub fn since(latest: News, seen: Int, audience: Audience) -> Text {
 // A player has already had the reply to their own move.
 fn is_own_move(event: Event, player: Name?) -> Bool {
   match event {
-    :joined(name) | :built(name, _, _) | :removed(name, _, _) | :challenged(name, _, _) =>
-      name == player
+    :joined(name) | :challenged(name, _, _) => name == player
+    :built(name, _, _) | :removed(name, _, _) | :committed(name, _, _) => name == player
     :rose(_, _) | :returned(_, _) | :went_idle(_) | :wore_out(_) | :fixed_by_wear(_) => false
   }
 }
@@ -40,8 +41,9 @@ fn is_own_move(event: Event, player: Name?) -> Bool {
 fn describe(event: Event, is_watching: Bool) -> Text? {
   match event {
     :joined(name) => "{name} joined."
-    :built(builder, link, fixes) => "{builder} built {gate_name(link)}{fixing(fixes)}."
-    :removed(builder, link, fixes) => "{builder} removed {gate_name(link)}{fixing(fixes)}."
+    :built(builder, link, fixes) => rebuilding(builder, [:build(link)], fixes)
+    :removed(builder, link, fixes) => rebuilding(builder, [:remove(link)], fixes)
+    :committed(builder, steps, fixes) => rebuilding(builder, steps, fixes)
     :challenged(challenger, row, judgment) => challenge(challenger, row, judgment, is_watching)
     :rose(_, _) | :returned(_, _) if not is_watching => none
     :rose(row, links) => "A row rises: {course(links, row)}"
@@ -51,6 +53,15 @@ fn describe(event: Event, is_watching: Bool) -> Text? {
     :wore_out(link) => "Gate {gate_name(link)} wore out!"
     :fixed_by_wear(count) => "That happened to fix {in_failures(count)}."
   }
+}
+
+fn rebuilding(builder: Name, steps: [Step], fixes: Fixes) -> Text {
+  changes = steps.map(step => match step {
+    :build(link) => "built {gate_name(link)}"
+    :remove(link) => "removed {gate_name(link)}"
+  })
+
+  "{builder} {changes.join(", ")}{fixing(fixes)}."
 }
 
 fn fixing(fixes: Fixes) -> Text {

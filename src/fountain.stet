@@ -8,6 +8,7 @@ import server/store
 import ./arrangements { Arrangement, Points }
 import ./gates { Gates, Source }
 import ./news { News }
+import ./plans { Blocked, Plan }
 import ./players { KeyHash, Name, Player }
 import ./refusal { Refusal }
 import ./tubes { Link, Row }
@@ -60,7 +61,9 @@ pub fn Fountain.new() -> Fountain { Fountain {} }
 pub const database = saved_state.Database<Fountain>.new()
 
 // Makes a move as one change, and waits until it's on disk.
-pub fn save<T: Copy + Owned>(move: pure fn(edit Fountain) -> T fails Refusal uses nothing) -> T {
+pub fn save<T: Copy + Owned>(
+  move: pure fn(edit Fountain) -> T fails Refusal | Blocked uses nothing,
+) -> T {
   claim if succeeds { saved_state.Database.change returned _ }
 
   database.change(rules.no_caller(), (state, _) => move(edit state))
@@ -381,6 +384,15 @@ pub fn Fountain.forecast(self, builder: Name, planned: Gates) -> Progress {
     fixes: Fixes { count: fixed.size, points },
     paid_before: @count_paid_before(builder, fixed),
   }
+}
+
+// Makes every step, or none. Only the final gates are ever put in place.
+pub fn Fountain.commit(edit self, builder: Name, plan: Plan) -> Progress {
+  wrong_before = @count_wrong()
+  @gates = plan.applied_to(@gates, builder)
+  progress = @finish_rebuilding(builder, wrong_before)
+  @news.tell(:committed(builder, plan.steps, progress.fixes))
+  progress
 }
 
 // ## Challenges

@@ -781,11 +781,15 @@ test "an address that has used up its sign-ups gets another after a minute" {
 const empty_plan = "! Your plan is empty. Try: plan build 3 A D"
 
 // Ann and bo join, and bo finds two failures. 1 B D fixes the first, and 3 C F the second.
-fn find_two_failures() {
-  for name in ["ann", "bo"] { _ = join(name) }
+// Returns the line that signs ann in again.
+fn find_two_failures() -> Text {
+  ann_returns = join("ann")
+  _ = join("bo")
   for row in ["1 6 2 3 4 5", "1 2 4 5 6 3"] {
     expect challenge("bo", row).ends_with("and earn 2 points!")
   }
+
+  ann_returns
 }
 
 fn plan(connection: Str, steps: [Str]) {
@@ -798,7 +802,7 @@ fn planned_steps(connection: Str) -> List<Text> {
 
 test "a plan is forecast, tried and drawn for its builder, and nothing changes for anyone" {
   with_server(() => {
-    find_two_failures()
+    _ = find_two_failures()
     seen = exchange("bo", "watch\nlook\nfailures\nscores\n")
     expect send("ann", "plan build 1 d b") == """
       Step 1: build 1 B D.
@@ -854,6 +858,7 @@ test "planning needs a name, and a step is refused as the real move would be" {
       "plan try 6 5 4 3 2 1",
       "plan drop 1",
       "plan clear",
+      "commit",
     ] {
       expect send("visitor", command) == "! You need a name for that. Try: join NAME"
     }
@@ -869,7 +874,7 @@ test "planning needs a name, and a step is refused as the real move would be" {
     expect send("ann", "plan build 8 b c")
       == "! One of those tubes already has a gate at that height."
     expect send("ann", "plan drop 2") == "! There's no such step. Try: plan"
-    expect send("ann", "plan clear all")
+    expect send("ann", each("plan clear all", "commit 1"))
       == "! Try: plan, plan build, plan remove, plan try, plan drop, plan clear, or commit"
     expect planned_steps("ann") == ["Step 1: build 8 A B."]
   })
@@ -935,5 +940,105 @@ test "a trial counts as a challenge, unless there's no plan to try" {
     expect exchange("ann", trials).count(line => line.starts_with(ending)) == 5
     expect challenge("ann", "6 5 4 3 2 1") == too_fast
     expect send("ann", "plan try 6 5 4 3 2 1") == too_fast
+  })
+}
+
+// ## Committing
+
+test "a commit fixes failures, renews a gate, and doesn't pay twice for an arrangement" {
+  with_server(() => {
+    ann_returns = find_two_failures()
+    plan("ann", ["build 1 d b", "build 3 c f"])
+    expect exchange("ann", "commit\n") == [
+      "Committed 2 steps. The fountain sorts 720 of the 720 arrangements (it was 468).",
+      "You fixed 2 failures, and earn 4 points.",
+    ]
+    expect listen("bo") == ["* ann built 1 B D, built 3 C F, and fixed 2 failures for 4 points."]
+    expect send("ann", "commit") == empty_plan
+
+    // Removing and building a gate renews it, and no other.
+    _ = challenge("bo", "1 6 2 3 4 5")
+    expect send("bo", "look").contains("1 B D  49 swaps left  by ann")
+    expect exchange("ann", "plan remove 1 b d\nplan build 1 b d\ncommit\n") == [
+      "Step 1: remove 1 B D.",
+      "The plan would sort 648 of the 720 arrangements (now 720), and fix 0 failures for 0 points.",
+      "Step 2: build 1 B D.",
+      "The plan would sort 720 of the 720 arrangements (now 720), and fix 0 failures for 0 points.",
+      "Committed 2 steps. The fountain sorts 720 of the 720 arrangements (it was 720).",
+    ]
+    expect listen("bo") == ["* ann removed 1 B D, built 1 B D."]
+    picture = send("bo", "look")
+    expect picture.contains("1 B D  50 swaps left  by ann") and picture.contains("2 B C  48 swaps")
+
+    // The first commit's payment is still on record after a restart.
+    for gate in ["1 b d", "3 c f"] { _ = send("ann", "remove {gate}") }
+    _ = challenge("bo", "1 6 2 3 4 5")
+    end_server(each(Ending.all))
+    come_back([("ann", ann_returns)])
+    expect send("ann", "plan build 1 b d").ends_with("and fix 1 failure for 0 points.")
+    expect send("ann", "commit") == """
+      Committed 1 step. The fountain sorts 576 of the 720 arrangements (it was 468).
+      You fixed 1 failure, and earn 0 points.
+      You've been paid before for fixing 1 of them.
+      """
+  })
+}
+
+test "a failure that's only sorted partway through a commit stays known, and can still pay" {
+  with_server(() => {
+    for name in ["ann", "bo"] { _ = join(name) }
+    _ = challenge("bo", "1 6 2 3 4 5")
+    plan("ann", ["build 1 b d", "remove 1 b d"])
+    expect send("ann", "commit")
+      == "Committed 2 steps. The fountain sorts 468 of the 720 arrangements (it was 468)."
+    expect send("ann", "failures").starts_with("162345")
+    expect reward("ann", "build 1 b d") == "You fixed 1 failure, and earn 2 points."
+  })
+}
+
+test "a commit with a blocked step makes none of them, until that step is dropped" {
+  with_server(() => {
+    for name in ["ann", "bo"] { _ = join(name) }
+    plan("ann", ["build 1 b d", "build 3 c f"])
+    _ = send("bo", "build 3 b f")
+    blocked = "! Step 2 is blocked. One of those tubes already has a gate at that height."
+    expect send("ann", "commit") == blocked
+    expect listen("bo") == [] and not send("bo", "look").contains("1 B D")
+    expect send("ann", "plan") == "Step 1: build 1 B D.\nStep 2: build 3 C F.\n{blocked}"
+
+    expect send("ann", "plan drop 2") == "Dropped step 2."
+    expect send("ann", "commit")
+      == "Committed 1 step. The fountain sorts 576 of the 720 arrangements (it was 492)."
+  })
+}
+
+const two_steps = "plan build 8 a b\nplan remove 8 a b\n"
+
+test "a commit uses a move for each of its steps, or none if too few are left" {
+  with_server(() => {
+    _ = join("ann")
+    _ = exchange("ann", two_steps.repeat(12))
+    expect send("ann", "plan build 8 a b") == "! A plan has room for 24 steps."
+
+    since = checkpoint()
+    replies = exchange("ann", "commit\nbuild 8 a b\n{two_steps}")
+    expect replies[0].starts_with("Committed 24 steps.") and replies[1] == too_fast
+
+    wait_until(2s, since)
+    expect send("ann", "commit") == too_fast
+
+    wait_until(4s, since)
+    expect send("ann", "commit").starts_with("Committed 2 steps.")
+  })
+}
+
+test "a blocked commit uses its moves, as a refused build does" {
+  with_server(() => {
+    for name in ["ann", "bo"] { _ = join(name) }
+    _ = exchange("ann", two_steps.repeat(6))
+    _ = send("bo", "build 8 a b")
+    expect listen("ann") == ["* bo built 8 A B."]
+    blocked = "! Step 1 is blocked. One of those tubes already has a gate at that height."
+    expect exchange("ann", "commit\n".repeat(3)) == [blocked, blocked, too_fast]
   })
 }

@@ -2,6 +2,7 @@
 // things in the same order. A connection only keeps its place in them, so a slow one costs nothing.
 import server/store
 import ./fountain { Fixes, Judgment }
+import ./plans { Step }
 import ./players { Name }
 import ./tubes { Link, Row }
 
@@ -11,6 +12,7 @@ pub type Event =
   | joined(Name)
   | built(builder: Name, link: Link, fixes: Fixes)
   | removed(builder: Name, link: Link, fixes: Fixes)
+  | committed(builder: Name, steps: List<Step>, fixes: Fixes)
   | challenged(challenger: Name, row: Row, judgment: Judgment)
   | rose(row: Row, links: List<Link>)
   | returned(row: Row, links: List<Link>)

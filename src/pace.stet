@@ -5,12 +5,13 @@ import ./refusal { Refusal }
 
 pub const challenges = Rate { name: "challenges", n: 1, per: 5s, burst: 5 }
 
-// The burst is enough to fill an empty fountain.
+// The burst is enough to fill an empty fountain, or to commit the longest plan.
 pub const rebuilding = Rate { name: "rebuilding", n: 1, per: 2s, burst: 24 }
 
 // This one is for an address, which a whole classroom may share.
 pub const sign_ups = Rate { name: "sign-ups", n: 1, per: 1m, burst: 100 }
 
-pub fn keep_to(limit: Rate, who: Str) {
-  if not rate.spend(limit, who, 1) { fail Refusal.too_fast }
+// If there are too few moves left, none is used.
+pub fn keep_to(limit: Rate, who: Str, moves: Size = 1) {
+  if not rate.spend(limit, who, moves) { fail Refusal.too_fast }
 }

@@ -14,6 +14,7 @@ pub type Command =
   | build(Link)
   | remove(Link)
   | plan(PlanCommand)
+  | commit
   | challenge(Row)
   | failures
   | replay(Arrangement)
@@ -38,6 +39,7 @@ pub const help = """
     plan try 6 5 4 3 2 1    see a row rise through those gates
     plan drop 2             take out that step
     plan clear              take out every step
+    commit                  make all the steps as one move
     challenge 6 5 4 3 2 1   release a row of your own
     failures                list the rows that are waiting for a fix
     replay 213456           see that failure rise, height by height
@@ -58,6 +60,8 @@ pub fn parse(line: [u8]) -> Command fails Refusal {
     "build" => :build(parse_link(arguments) else fail Refusal.gate_usage)
     "remove" => :remove(parse_link(arguments) else fail Refusal.gate_usage)
     "plan" => :plan(parse_plan(arguments))
+    "commit" if arguments.is_empty() => :commit
+    "commit" => fail Refusal.plan_usage
     "challenge" => :challenge(parse_row(arguments) else fail Refusal.row_usage)
     "failures" => :failures
     "replay" => :replay(parse_arrangement(arguments) else fail Refusal.replay_usage)

@@ -26,8 +26,16 @@ pub fn look(state: Fountain) -> Text {
 }
 
 pub fn rebuilt(verb: Str, link: Link, progress: Progress) -> Text {
+  "{verb} {gate_name(link)}. {outcome(progress)}"
+}
+
+pub fn committed(step_count: Size, progress: Progress) -> Text {
+  "Committed {step_count.with_noun("step", "steps")}. {outcome(progress)}"
+}
+
+fn outcome(progress: Progress) -> Text {
   sorted_before = arrangement_count - progress.wrong_before
-  text = "{verb} {gate_name(link)}. {quality(progress.wrong_after)} (it was {sorted_before})."
+  text = "{quality(progress.wrong_after)} (it was {sorted_before})."
   Fixes { count, points } = progress.fixes
   if count == 0 { return text }
   reward = "{text}\nYou fixed {in_failures(count)}, and earn {in_points(points)}."

@@ -189,6 +189,7 @@ fn Session.run(edit self, command: Command, socket: net.Conn) -> Text {
       reports.rebuilt("Removed", link, save(state => state.remove(builder, link)))
     }
     :plan(planning) => @work_on_plan(planning)
+    :commit => @commit()
     :challenge(row) => {
       challenger = @take_turn(pace.challenges)
       reports.challenged(row, save(state => state.challenge(challenger, row)))
@@ -222,6 +223,16 @@ fn Session.work_on_plan(edit self, command: PlanCommand) -> Text {
       "Your plan is empty."
     }
   }
+}
+
+fn Session.commit(edit self) -> Text {
+  builder = @player else fail Refusal.not_joined
+  plan = @plan
+  if plan.steps.is_empty() { fail Refusal.empty_plan }
+  pace.keep_to(pace.rebuilding, builder, moves: plan.steps.size)
+  progress = save(state => state.commit(builder, plan))
+  @plan = Plan()
+  reports.committed(plan.steps.size, progress)
 }
 
 // Returns the player's name, if they may make a move now. The limit is on the name, so it's no use
