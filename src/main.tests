@@ -1042,3 +1042,59 @@ test "a blocked commit uses its moves, as a refused build does" {
     expect exchange("ann", "commit\n".repeat(3)) == [blocked, blocked, too_fast]
   })
 }
+
+test "no challenge gets in while a gate is renewed" {
+  with_server(() => {
+    for name in ["ann", "bo"] { _ = join(name) }
+    _ = send("ann", "build 1 b d")
+    plan("ann", ["remove 1 b d", "build 1 b d"])
+    (committed, judged) = simulate(only: [], () => {
+      tasks.all(() => send("ann", "commit"), () => send("bo", "challenge 1 6 2 3 4 5\n".repeat(3)))
+    })
+
+    expect committed.starts_with("Committed 2 steps.") and judged.count("The gates held.") == 3
+  })
+}
+
+test "when two plans that want the same tube are committed at once, only one is made, and whole" {
+  with_server(() => {
+    for name in ["ann", "bo"] { _ = join(name) }
+    plan("ann", ["build 6 a b", "build 8 a b"])
+    plan("bo", ["build 7 a b", "build 8 b c"])
+    replies = simulate(only: [], () => tasks.map(["ann", "bo"], name => send(name, "commit")))
+    expect replies.count(reply => reply.starts_with("! Step 2 is blocked.")) == 1
+
+    picture = send("ann", "look")
+    expected = if replies[0].starts_with("Committed") { (2, 0) } else { (0, 2) }
+    expect (picture.count("by ann"), picture.count("by bo")) == expected
+  })
+}
+
+test "whatever fails, a commit is saved whole or not at all, and kept if it was confirmed" {
+  with_server(() => {
+    ann_returns = find_two_failures()
+    plan("ann", ["build 1 b d", "build 3 c f"])
+    overview = "look\nfailures\nscores"
+    before = send("ann", overview)
+    reply = simulate(() => send("ann", "commit"))
+
+    power_loss()
+    come_back([("ann", ann_returns)])
+    after = send("ann", overview)
+    if reply.starts_with("Committed") or after != before {
+      expect after.contains("sorts 720 of the 720 arrangements, and has 0 failures to fix.")
+      expect after.ends_with("You have 4 points.") and not reply.contains("nothing has changed")
+    }
+  })
+}
+
+test "a commit that can't be saved keeps its plan, and works once there's room" {
+  with_server(() => {
+    _ = find_two_failures()
+    plan("ann", ["build 1 b d", "build 3 c f"])
+    set_disk_fault(:full)
+    expect send("ann", "commit").starts_with("! That couldn't be saved")
+    set_disk_fault(:ok)
+    expect reward("ann", "commit") == "You fixed 2 failures, and earn 4 points."
+  })
+}
