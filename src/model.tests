@@ -3,6 +3,7 @@
 import random
 import ./fountain { Fountain, Verdict }
 import ./news { Event }
+import ./plans { Plan }
 import ./tubes { Link, Row }
 
 data ModelGate { link: Link, builder: Text?, swaps: Int = 0, unused_rows: Int = 0 }
@@ -14,6 +15,7 @@ type Model {
   paid: List<(Text, Row)> = [],
   paid_for_fixing: List<(Text, Row)> = [],
   points: Map<Text, Int> = Map(),
+  plans: Map<Text, Plan> = Map(),  // These are the game's own. The model only reads their steps.
   last_number: Text = "",
   has_just_returned: Bool = false,
 }
@@ -80,19 +82,37 @@ fn Model.close_fixed(edit self, fixer: Str?) {
   @known = @known.filter(failure => @still_fails(failure))
 }
 
-fn Model.build(edit self, name: Str, link: Link) -> Bool {
+fn Model.put_in(edit self, name: Str, link: Link) -> Bool {
   taken = @gates
     .filter(gate => gate.link.height == link.height)
     .flat_map(gate => [gate.link.left, gate.link.right])
   if taken.has(link.left) or taken.has(link.right) { return false }
   @gates.push(ModelGate { link, builder: name })
-  @close_fixed(name)
   true
 }
 
-fn Model.remove(edit self, name: Str, index: Int) -> Bool {
+fn Model.take_out(edit self, name: Str, index: Int) -> Bool {
   if @gates[index].builder != name and @gates[index].unused_rows < 20 { return false }
   _ = @gates.remove(index)
+  true
+}
+
+// A build or a removal is a move with one step. Only a move's final gates fix anything.
+fn Model.rebuild(edit self, name: Str, steps: [plans.Step]) -> Bool {
+  before = copy @gates
+  for step in steps {
+    is_made = match step {
+      :build(link) => @put_in(name, link)
+      :remove(link) =>
+        @gates.find_where(gate => gate.link == link) is some(index) and @take_out(name, index)
+    }
+
+    if not is_made {
+      @gates = before
+      return false
+    }
+  }
+
   @close_fixed(name)
   true
 }
@@ -159,6 +179,9 @@ type Step =
   | build(Who, Link)
   | plug_the_gap(Who)
   | remove(Who, from_newest: u8)
+  | plan(Who, plans.Step)
+  | plan_renewal(Who, from_newest: u8)
+  | commit(Who)
   | challenge(Who, Row)
   | challenge_favorite(Who, Favorite)
   | beats(Row, Repeats)
@@ -173,7 +196,7 @@ fn take_step(edit state: Fountain, edit model: Model, step: Step) {
         false
       }
 
-      expect was_built == model.build(who.name, link)
+      expect was_built == model.rebuild(who.name, [:build(link)])
     }
     :plug_the_gap(who) =>
       take_step(edit state, edit model, :build(who, Link { height: 1, left: 1, right: 3 }))
@@ -187,8 +210,16 @@ fn take_step(edit state: Fountain, edit model: Model, step: Step) {
         false
       }
 
-      expect was_removed == model.remove(who.name, index)
+      expect was_removed == model.rebuild(who.name, [:remove(model.gates[index].link)])
     }
+    :plan(who, next) => add_to_plan(state, edit model, who, next)
+    :plan_renewal(who, from_newest) => {
+      if model.gates.is_empty() { return }
+      link = model.gates[model.gates.size - 1 - Int(from_newest) % model.gates.size].link
+      add_to_plan(state, edit model, who, :remove(link))
+      add_to_plan(state, edit model, who, :build(link))
+    }
+    :commit(who) => commit_plan(edit state, edit model, who)
     :challenge(who, row) => {
       seen = state.news.count
       expect state.challenge(who.name, row).verdict == model.judge(who.name, row)
@@ -198,6 +229,31 @@ fn take_step(edit state: Fountain, edit model: Model, step: Step) {
       take_step(edit state, edit model, :challenge(who, favorite.row))
     :beats(fresh, repeats) => for _ in 0..repeats { take_beat(edit state, edit model, fresh) }
   }
+}
+
+fn add_to_plan(state: Fountain, edit model: Model, who: Who, step: plans.Step) {
+  var trial = copy model
+  edit plan = model.plans.get_or_insert(who.name, Plan())
+  is_allowed = plan.steps.size < 24 and trial.rebuild(who.name, plan.steps + [step])
+  expected = if is_allowed { plan.steps + [step] } else { copy plan.steps }
+  _ = plan.add(step, state.gates, who.name) catch _ {}
+  expect plan.steps == expected
+}
+
+// A plan that's blocked is given up.
+fn commit_plan(edit state: Fountain, edit model: Model, who: Who) {
+  plan = model.plans.swap_remove(who.name) else return
+  before = copy model
+  if not model.rebuild(who.name, plan.steps) {
+    expect state.commit(who.name, plan) fails plans.Blocked { .. }
+    return
+  }
+
+  forecast = state.forecast(who.name, plan.applied_to(state.gates, who.name))
+  expect state.commit(who.name, plan) == forecast
+  expect forecast.wrong_after == every_order.count(row => model.gets_wrong(row))
+  expect forecast.fixes.count == before.known.size - model.known.size
+  expect forecast.fixes.points == model.points.values().sum() - before.points.values().sum()
 }
 
 fn take_beat(edit state: Fountain, edit model: Model, fresh: Row) {
@@ -222,6 +278,8 @@ fn play(steps: [Step]) {
     take_step(edit state, edit model, step)
     expect state.gates.all.map(gate => (gate.link, Int(gate.swaps_left), gate.is_idle()))
       == model.gates.map(gate => (gate.link, 50 - gate.swaps, gate.unused_rows >= 20))
+    expect state.gates.all.map(gate => "{gate.builder else ""}")
+      == model.gates.map(gate => "{gate.builder else ""}")
     expect Set.of(state.failures.all().values().map(failure => failure.row))
       == Set.of(model.known.map(failure => failure.row))
     for who in Who.all {
@@ -237,6 +295,24 @@ test "the fountain agrees with a plain model" (steps: List<Step>) { play(steps) 
 test "the fountain agrees with a plain model through long games" {
   var rng = random.new(each(0..30))
   play(List.filled_by(200, _ => random_step(edit rng)))
+}
+
+test "the fountain agrees with a plain model through long games with plans" {
+  var rng = random.new(each(0..20))
+  play(List.filled_by(300, _ => random_step_with_plans(edit rng)))
+}
+
+// Other moves and beats fall between a plan's steps and its commit.
+fn random_step_with_plans(edit rng: random.Rng) -> Step {
+  who = Who.all[rng.below(Who.all.size)]
+  gaps = [Link { height: 1, left: 1, right: 3 }, Link { height: 3, left: 2, right: 5 }]
+  match rng.below(12) {
+    0 | 1 => :plan(who, :build(gaps[rng.below(2)]))
+    2 => :plan(who, :remove(gaps[rng.below(2)]))
+    3 => :plan_renewal(who, u8(rng.below(12)))
+    4 | 5 => :commit(who)
+    else => random_step(edit rng)
+  }
 }
 
 fn random_step(edit rng: random.Rng) -> Step {
