@@ -1,6 +1,7 @@
 // Plays the largest game on the built server, over real sockets: every gate wears out, all 719
 // failures are found in front of a crowd, with a kill partway, a flood of clients asks for them,
-// and one builder fixes them all, and then all again for nothing.
+// and one builder fixes them all, and then all again for nothing. Another then fixes them all with
+// one commit of the longest plan.
 // It's run in an empty folder, with the program's path in PROGRAM and a free port in PORT.
 import exec
 import net
@@ -14,6 +15,12 @@ const challenges_each = 5
 const perfect_gates = [
   "1 a f", "1 b d", "1 c e", "2 b c", "2 d e", "3 a d", "3 c f", "4 a b", "4 c d", "4 e f", "5 b c",
   "5 d e",
+]
+
+// With these too, there's no room for another gate.
+const spare_gates = [
+  "2 a f", "3 b e", "5 a f", "6 a b", "6 c d", "6 e f", "7 a f", "7 b c", "7 d e", "8 a b", "8 c d",
+  "8 e f",
 ]
 
 fn port() -> net.Port { settings.port("PORT") else panic("PORT isn't set") }
@@ -114,16 +121,22 @@ fn play_through_a_flood() {
 
 fn for_every_gate(verb: Str) -> Text { perfect_gates.map(gate => "{verb} {gate}").join("\n") }
 
-// The mender takes their gates out, and others find every failure again. After a kill, fixing
-// those earns the mender nothing more.
-fn mend_again(sign_in: Str, challenges: [Text]) {
+// The mender takes their gates out, and a new team finds every failure again, with a kill partway.
+// Returns the server that's left running.
+fn break_again(sign_in: Str, team: Str, challenges: [Text]) -> exec.Child {
   first_server = start_server("1h")
   must_contain(visit("{sign_in}\n{for_every_gate("remove")}\nlook"), "sorts 1 of the 720")
-  _ = release_together("again", challenges[..360])
+  _ = release_together(team, challenges[..360])
   _ = exec.stop(first_server, :kill, 10s)
 
   server = start_server("1h")
-  _ = release_together("more", challenges[360..])
+  _ = release_together("{team}more", challenges[360..])
+  server
+}
+
+// Fixing them a second time earns the mender nothing more.
+fn mend_again(sign_in: Str, challenges: [Text]) {
+  server = break_again(sign_in, "again", challenges)
   mended = visit("{sign_in}\nlook\n{for_every_gate("build")}\nscores")
   must_contain(mended, "has 719 failures to fix.")
   must_contain(mended, "You have 719 points.")
@@ -131,6 +144,26 @@ fn mend_again(sign_in: Str, challenges: [Text]) {
     .filter_map(line => line.strip_prefix("You've been paid before for fixing "))
     .sum(rest => rest.cut(' ').0.to_int() else panic("no count in {rest}"))
   if paid_before != 719 { panic("{paid_before} failures had paid before") }
+  stop_cleanly(server)
+}
+
+// One commit fills the empty fountain. It pays what was forecast, and all of it survives a kill.
+fn mend_by_plan(sign_in: Str, challenges: [Text]) {
+  first_server = break_again(sign_in, "third", challenges)
+  watchers = gather_watchers()
+  spare_steps = spare_gates.map(gate => "plan build {gate}").join("\n")
+  steps = "{for_every_gate("plan build")}\n{spare_steps}"
+  mended = visit("join planner\n{steps}\nplan\nplan try 99 98 97 96 95 94\ncommit")
+  must_contain(mended, "720 of the 720 arrangements (now 1), and fix 719 failures for 719 points.")
+  must_contain(mended, "That was only a trial.\nCommitted 24 steps.")
+  must_contain(mended, "You fixed 719 failures, and earn 719 points.")
+  _ = read_until(watchers[0], "built 8 C D, built 8 E F, and fixed 719 failures for 719 points.")
+  _ = exec.stop(first_server, :kill, 10s)
+
+  server = start_server("1h")
+  if visit("look").count("by planner") != 24 { panic("some of the planner's gates are missing") }
+  must_contain(visit("scores"), "719  planner")
+  must_contain(visit("failures"), "No failure is known.")
   stop_cleanly(server)
 }
 
@@ -161,4 +194,5 @@ fn main() {
 
   sign_in = mended.cut_text("keep this line: ").1 else panic("no key in {mended}")
   mend_again(sign_in.cut('\n').0, challenges)
+  mend_by_plan(sign_in.cut('\n').0, challenges)
 }
