@@ -285,12 +285,24 @@ spec fn Fountain.has_recorded_fixes(self, builder: Name, before: Fountain) -> Bo
     }
 }
 
+// Whether just those failures are still known that were known `before`, and that still go wrong.
+spec fn Fountain.has_closed_fixes(self, before: Fountain) -> Bool {
+  every arrangement: Arrangement {
+    @failures.row(arrangement) == if_unfixed(before.failures.row(arrangement), @gates.links())
+  }
+}
+
 // The known failures that these gates get right.
 spec fn Fountain.fixed_by(self, links: [Link]) -> [(Arrangement, Failure)] {
   @failures.entries().filter(((_, failure)) => failure.is_fixed_by(links))
 }
 
 fn Fountain.finish_rebuilding(edit self, builder: Name, wrong_before: Size) -> Progress {
+  claim @has_paid_for_fixes(builder, result, old self)
+  claim @has_recorded_fixes(builder, old self)
+  claim result == Progress { ..(old self).forecast(builder, @gates), wrong_before }
+  claim @has_closed_fixes(old self)
+
   fixed = @close_fixed_failures()
   paid_before = @count_paid_before(builder, fixed)
   fixes = Fixes { count: fixed.size, points: @pay_for_fixes(builder, fixed) }
@@ -373,7 +385,7 @@ pub fn Fountain.count_wrong(self) -> Size { arrangements.count_wrong(@gates.link
 
 // ## Plans
 
-// What it would do if this builder's next move left these gates.
+// What this builder's next move would do, if it left these gates.
 pub fn Fountain.forecast(self, builder: Name, planned: Gates) -> Progress {
   links = planned.links()
   fixed = @failures.all().to_list().filter(((_, failure)) => failure.is_fixed_by(links))
@@ -388,6 +400,24 @@ pub fn Fountain.forecast(self, builder: Name, planned: Gates) -> Progress {
 
 // Makes every step, or none. Only the final gates are ever put in place.
 pub fn Fountain.commit(edit self, builder: Name, plan: Plan) -> Progress {
+  // It's made whole if each step would be allowed in its turn, and otherwise nothing changes.
+  claim succeeds == plans.can_make_all(plan.steps, (old @gates).all, builder)
+  claim if succeeds {
+    @gates.all == plans.left_by(plan.steps, (old @gates).all, builder)
+  }
+
+  claim if fails { identical(self, old self) }
+
+  // Only the final gates decide which failures are fixed, and they pay as for a build.
+  claim if succeeds { @has_closed_fixes(old self) }
+  claim if succeeds { @has_paid_for_fixes(builder, result, old self) }
+  claim if succeeds { @has_recorded_fixes(builder, old self) }
+  claim @has_same_turn(old self)
+
+  // It sorts, fixes and pays exactly what the forecast for those gates said.
+  claim if succeeds { result == (old self).forecast(builder, @gates) }
+  claim if succeeds { result.wrong_after == @count_wrong() }
+
   wrong_before = @count_wrong()
   @gates = plan.applied_to(@gates, builder)
   progress = @finish_rebuilding(builder, wrong_before)

@@ -4,6 +4,7 @@ import net
 import server/auth_throttle
 import server/listener
 import server/rate { Rate }
+import server/saved_state
 import ./bulletins { Audience }
 import ./fountain { Fountain, Judgment, Progress, database, save }
 import ./pace
@@ -149,6 +150,16 @@ fn Session.run(edit self, command: Command, socket: net.Conn) -> Text {
     name == old @player and command == :challenge(row)
   }
 
+  claim before Fountain.commit(_, name, plan) {
+    name == old @player and plan == old @plan and command == :commit
+  }
+
+  // No command is split over two changes, where a row or a crash could come between them.
+  claim saved_state.Database.change.calls.size <= 1
+
+  // Planning changes no gate, failure, score or news.
+  claim if command is :plan(_) { saved_state.Database.change never called }
+
   claim match command {
     :sign_up(name) if succeeds => @player == name and Session.sign_up returned _
     :sign_in(name, _) if succeeds => @player == name and Session.sign_in returned _
@@ -157,6 +168,7 @@ fn Session.run(edit self, command: Command, socket: net.Conn) -> Text {
 
   // A player is only told what a move earned once it has been saved.
   claim before reports.rebuilt(_, _, told) { last save<Progress> returned saved and saved == told }
+  claim before reports.committed(_, told) { last save<Progress> returned saved and saved == told }
   claim before reports.challenged(_, told) { last save<Judgment> returned saved and saved == told }
 
   @has_sent_command = true
