@@ -37,6 +37,7 @@ The game is for people who mean well. If you run a server, know that:
 - A vandal can idle a good gate, by building a copy just under it, and then remove both. They can
   also keep a useless gate from going idle, by rebuilding it.
 - A local or private address can take every connection.
+- Once a plan has been committed, a build from before plans refuses to open the saved game.
 
 ## How to play
 | Command | What it does |
@@ -44,6 +45,11 @@ The game is for people who mean well. If you run a server, know that:
 | `join NAME`, `join NAME KEY` | Become a player, or come back as one. A visitor can only look on. |
 | `look` | Draw the gates, with their wear, and highlight the idle ones. |
 | `build 3 A D`, `remove 3 A D` | Add or take out a gate between two tubes, at a height from 1 to 8. |
+| `plan build 3 A D`, `plan remove 3 A D` | Add a step to your private plan, and see its forecast. |
+| `plan` | List the steps, and draw the gates that they would leave. |
+| `plan try 6 5 4 3 2 1` | See a row rise through those gates. It finds, wears and earns nothing. |
+| `plan drop 2`, `plan clear` | Take out one step, or all of them. |
+| `commit` | Make all the steps as one move. |
 | `challenge 6 5 4 3 2 1` | Release a row of six numbers from 0 to 99. |
 | `failures`, `replay 162345` | List the rows that wait for a fix, or see one rise again. |
 | `watch`, `unwatch` | Start or stop seeing every row, with a replay of each failure. |
@@ -54,6 +60,12 @@ The game is for people who mean well. If you run a server, know that:
 - **Fixing.** A builder who makes another player's failure come out in order earns its worth too.
   An arrangement pays each player at most once for fixing it, as it does for finding it, and the two
   count separately. Fixing your own failure pays nothing, and doesn't use up that payment.
+- **Plans.** Each connection has a plan of up to 24 steps, until it commits, joins again or closes.
+  The forecast is what a commit would sort, fix and earn now. Only the final gates fix failures, and
+  no row can get in between steps. So removing and building a gate in one plan renews it, as yours.
+  A trial counts as a challenge toward your pace, and a commit as a build or removal for each step.
+- **Blocked steps.** A plan reserves nothing. If a drop, a move or a row makes a step impossible,
+  the plan can't be added to, tried or committed until that step is dropped or is possible again.
 - **Returns.** Every five seconds the fountain releases a row. Every other one is a known failure,
   if there are any, and the rest are random.
 - **Wear.** A gate is gone after 50 swaps. It's idle once 20 random rows have passed since its last
@@ -80,9 +92,9 @@ smaller rules.
   payment stays on record. How much a failure is worth is only tested.
 - Changing a row's numbers while keeping their order doesn't make it a new failure, and rows in
   different orders are never the same one. Equal numbers count from left to right.
-- A build or a removal pays its builder, and nobody else, exactly the worth of the other players'
-  failures that it fixed and that haven't paid them for a fix before. A beat pays nobody, and nor
-  does a fix by wear.
+- A build, a removal or a commit pays its builder, and nobody else, exactly the worth of the other
+  players' failures that it fixed and that haven't paid them for a fix before. A beat pays nobody,
+  and nor does a fix by wear.
 - Each fix that pays goes on record and stays there, so no arrangement pays the same player twice
   for fixing it. That the record survives a crash is only tested. A find, a fix of one's own
   failure, a fix by wear and another builder's fix never use up that one payment.
@@ -97,6 +109,18 @@ smaller rules.
 - While any failure is known, every other beat releases one. They go in the order of their numbers,
   and none returns twice while another waits, whatever is found or fixed meanwhile. That the beats
   keep coming, and that watchers are shown the right row, are only tested.
+
+**Plans**
+- A step is added exactly when the plan has fewer than 24, and it and every earlier step would be
+  allowed in their turn. Which refusal is given otherwise is only tested.
+- A commit leaves the gates as if its steps had been made one by one. If any of them would be
+  refused, it changes nothing. It can't touch someone else's gate unless that's idle.
+- No command makes more than one change to the store, so no row meets half of a commit. That a crash
+  leaves all of it or none is only tested.
+- A commit fixes exactly the known failures that its final gates sort.
+- No `plan` command makes a change to the store, which holds the gates, failures, scores and news.
+- A commit sorts, fixes and pays exactly what a forecast for its final gates would have said just
+  before. That the builder is shown that forecast, and when a plan is emptied, are only tested.
 
 **Names**
 - A name stays with its first key. A command only gives its connection a name by saving it as a new
@@ -116,10 +140,11 @@ a payment stays on record, and the points earned add up to those that go on reco
 ## What's only tested
 Whole games are compared with a plain model, which covers the amounts paid, wear, idleness, their
 news, and which row each beat releases. The real server is run on a simulated network and disk, for
-parsing, signing in, pictures, returns, news, pace, races, and points that survive a crash. A script
-has the built server pay for all 719 failures in front of 500 watchers, and keep serving a player
-while 400 clients try to fill its memory. It then has one builder fix all 719, and after a kill fix
-them again for nothing.
+parsing, signing in, pictures, trials, drops, returns, news, pace, races, and points and commits
+that survive a crash. A script has the built server pay for all 719 failures in front of 500
+watchers, and keep serving a player while 400 clients try to fill its memory. It then has one
+builder fix all 719, and after a kill fix them again for nothing. Another fixes them all with one
+commit of 24 steps.
 
 The limit on wrong keys is tested apart from the server, since it spares local addresses and every
 test's client has one.

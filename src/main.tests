@@ -48,6 +48,10 @@ test "a visitor is welcomed, may mistype, and can leave" {
     expect exchange("ann", "")[0] == "Welcome to the Bubbling Number Fountain!"
     expect send("ann", "\r\nHELP\r").contains("join NAME KEY")
     expect send("ann", "help").contains("at most once for finding it, and once for fixing it.")
+    for command in ["plan build", "plan remove", "plan try", "plan drop", "plan clear", "commit"] {
+      expect send("ann", "help").contains("\n  {command} ")
+    }
+
     expect send("ann", "hlep") == "! That isn't a command. Try: help"
 
     reply = write_bytes("ann", "quit\nhelp\n", 1s)
