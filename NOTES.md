@@ -1,7 +1,9 @@
 # Notes
 
 ## Open questions
-None.
+- Should renewing another player's gate make it mine even if it isn't idle? The ticket for `renew`
+  says that any renewed gate is mine. But I could then remove it, which rule 6 forbids. So for now
+  such a gate is renewed, and stays its builder's. Handing it over would need a change to rule 6.
 
 ## Rules that must always hold
 1. Every row leaves with exactly the numbers it started with.
@@ -20,6 +22,8 @@ None.
     Only its final gates decide which failures are fixed.
 11. Planning changes no gate, failure, score or news.
 12. If nothing has changed since the forecast, a commit sorts, fixes and pays exactly what it said.
+13. A renewal never changes how any row rises, and changes no other gate, no failure and no score.
+14. `renew` never renews a gate that has more than 10 swaps left.
 
 ## Other rules
 - A new fountain starts with ten of the twelve gates that would sort every row. They have no builder.
@@ -29,6 +33,10 @@ None.
   So `20 10 30 40 50 60` is the same failure as `2 1 3 4 5 6`. If it fails again later, it pays a
   finder whom it hasn't yet paid for finding it.
 - Only its builder may remove a gate, unless it's idle.
+- A gate that I renew becomes mine if it has no builder or is idle. Otherwise it keeps its builder,
+  and the reply and the news are the same.
+- A renewal is refused first as badly written, then for a visitor, then as too fast, and then for
+  having no gate or too many swaps left.
 - One person may have several names, and the pace is kept for each name.
 - Equal numbers are allowed in a row. In its arrangement, they count from left to right.
 - A failure is worth 10 points if the gates got at most 36 arrangements wrong at its release, 5 for
@@ -45,14 +53,14 @@ None.
 - Failures return in the order of their numbers, round and round, so each waits at most one lap.
 - A random row that comes out wrong isn't a known failure. Watchers see it, and may claim it.
 - Every row wears the gates, including a challenge that earns nothing. A gate finishes its last swap.
-- Any swap ends a gate's idleness, but only random rows count toward it.
+- Any swap or renewal ends a gate's idleness, but only random rows count toward it.
 - The fountain rests while nobody is connected.
 - A name is 1 to 16 letters or digits, and case never matters. There's room for 100,000, and none is
   ever freed. A lost key can't be replaced, even if the reply that carried it never arrived.
 - A sign-up that may not have been saved still gives its key, but doesn't sign the connection in.
-- A player may challenge 5 times at once and then every 5 seconds, and build or remove 24 times at
-  once and then every 2 seconds. An address may sign up 100 names at once and then one a minute.
-  A move that's refused for another reason still counts, and a restart resets the counts.
+- A player may challenge 5 times at once and then every 5 seconds, and build, remove or renew 24
+  times at once and then every 2 seconds. An address may sign up 100 names at once and then one a
+  minute. A move that's refused for another reason still counts, and a restart resets the counts.
 - A trial or a commit of a blocked plan counts toward the pace in full, as a refused build does, and
   is refused as too fast if it's that too. With an empty plan it's refused as empty, and is free.
 - Every `plan` command needs a name, and so does `commit`. A badly written one is refused for that
