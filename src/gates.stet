@@ -6,6 +6,7 @@ import ./tubes { Link, Row }
 
 pub const swaps_per_gate = 50
 pub const rows_until_idle = 20
+const max_swaps_to_renew = 10
 
 pub type SwapsLeft = Int where 1 <= it <= swaps_per_gate
 
@@ -105,6 +106,18 @@ pub fn Gates.remove(edit self, link: Link, player: Name) {
   index = @all.find_where(gate => gate.link == link) else fail Refusal.no_such_gate
   if @all[index].builder != player and not @all[index].is_idle() { fail Refusal.not_yours }
   _ = @all.remove(index)
+}
+
+// Makes a worn gate as good as new, and returns the swaps that it had left.
+pub fn Gates.renew(edit self, link: Link, player: Name) -> SwapsLeft {
+  index = @all.find_where(gate => gate.link == link) else fail Refusal.no_such_gate
+  worn = @all[index]
+  if worn.swaps_left > max_swaps_to_renew { fail Refusal.not_worn }
+
+  // A builder keeps a gate that isn't idle, or anyone could renew it and then remove it.
+  builder = if worn.is_idle() { player } else { worn.builder else player }
+  @all[index] = Gate { link, builder }
+  worn.swaps_left
 }
 
 // Whether `now` is what's left of the gate `was` after one row. It's none if it has worn out.

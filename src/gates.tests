@@ -59,3 +59,28 @@ test "anyone may remove a gate once twenty fresh rows have passed it without a s
   gates.remove(link(1, 0, 1), "bo")
   expect gates.all == []
 }
+
+test "a gate can be renewed once it has ten swaps left or fewer, and no other is touched" {
+  swaps_left = SwapsLeft(each(1..=50))
+  worn = Gate { link: link(1, 0, 1), builder: none, swaps_left, rows_since_swap: 7 }
+  other = Gate { link: link(2, 0, 1), builder: "bo", swaps_left: 3, rows_since_swap: 25 }
+  var gates = Gates { all: [worn, other] }
+  expect gates.renew(each(link(1, 0, 2), link(3, 0, 1)), "ann") fails :no_such_gate
+
+  if swaps_left <= 10 {
+    expect gates.renew(worn.link, "ann") == swaps_left
+    expect gates.all
+      == [Gate { link: worn.link, builder: "ann", swaps_left: 50, rows_since_swap: 0 }, other]
+  } else {
+    expect gates.renew(worn.link, "ann") fails :not_worn
+    expect gates.all == [worn, other]
+  }
+}
+
+test "renewing someone else's gate only takes it over if it's idle" {
+  (rows_since_swap, owner) = each((0, "ann"), (19, "ann"), (20, "bo"))
+  place = link(1, 0, 1)
+  var gates = Gates { all: [Gate { link: place, builder: "ann", swaps_left: 10, rows_since_swap }] }
+  expect gates.renew(place, "bo") == 10
+  expect gates.all == [Gate { link: place, builder: owner, swaps_left: 50, rows_since_swap: 0 }]
+}

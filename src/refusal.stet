@@ -11,6 +11,7 @@ pub table Refusal | message: Str {
   tube_taken      | "One of those tubes already has a gate at that height."
   no_such_gate    | "There's no such gate. Try: look"
   not_yours       | "Only its builder can remove that gate, unless it goes idle."
+  not_worn        | "A gate can only be renewed once it has 10 swaps left or fewer."
   row_usage       | "Give six numbers from 0 to 99, as in: challenge 6 5 4 3 2 1"
   replay_usage    | "Give a failure's number, as in: replay 213456"
   no_such_failure | "There's no such failure, or it has been fixed. Try: failures"
