@@ -32,7 +32,7 @@ pub fn since(latest: News, seen: Int, audience: Audience) -> Text {
 // A player has already had the reply to their own move.
 fn is_own_move(event: Event, player: Name?) -> Bool {
   match event {
-    :joined(name) | :challenged(name, _, _) => name == player
+    :joined(name) | :renewed(name, _) | :challenged(name, _, _) => name == player
     :built(name, _, _) | :removed(name, _, _) | :committed(name, _, _) => name == player
     :rose(_, _) | :returned(_, _) | :went_idle(_) | :wore_out(_) | :fixed_by_wear(_) => false
   }
@@ -43,6 +43,7 @@ fn describe(event: Event, is_watching: Bool) -> Text? {
     :joined(name) => "{name} joined."
     :built(builder, link, fixes) => rebuilding(builder, [:build(link)], fixes)
     :removed(builder, link, fixes) => rebuilding(builder, [:remove(link)], fixes)
+    :renewed(player, link) => "{player} renewed {gate_name(link)}."
     :committed(builder, steps, fixes) => rebuilding(builder, steps, fixes)
     :challenged(challenger, row, judgment) => challenge(challenger, row, judgment, is_watching)
     :rose(_, _) | :returned(_, _) if not is_watching => none

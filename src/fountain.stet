@@ -6,7 +6,7 @@ import server/rules
 import server/saved_state
 import server/store
 import ./arrangements { Arrangement, Points }
-import ./gates { Gates, Source }
+import ./gates { Gates, Source, SwapsLeft }
 import ./news { News }
 import ./plans { Blocked, Plan }
 import ./players { KeyHash, Name, Player }
@@ -237,6 +237,13 @@ pub fn Fountain.remove(edit self, builder: Name, link: Link) -> Progress {
   progress = @finish_rebuilding(builder, wrong_before)
   @news.tell(:removed(builder, link, progress.fixes))
   progress
+}
+
+// Returns the swaps that the gate had left. It stays in place, so there's nothing to fix or pay.
+pub fn Fountain.renew(edit self, player: Name, link: Link) -> SwapsLeft {
+  swaps_before = @gates.renew(link, player)
+  @news.tell(:renewed(player, link))
+  swaps_before
 }
 
 // Whether the builder, and nobody else, has been paid the worth of each failure that was known

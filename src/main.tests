@@ -48,6 +48,7 @@ test "a visitor is welcomed, may mistype, and can leave" {
     expect exchange("ann", "")[0] == "Welcome to the Bubbling Number Fountain!"
     expect send("ann", "\r\nHELP\r").contains("join NAME KEY")
     expect send("ann", "help").contains("at most once for finding it, and once for fixing it.")
+    expect send("ann", "help").contains("\n  renew 3 A D ")
     for command in ["plan build", "plan remove", "plan try", "plan drop", "plan clear", "commit"] {
       expect send("ann", "help").contains("\n  {command} ")
     }
@@ -1100,5 +1101,126 @@ test "a commit that can't be saved keeps its plan, and works once there's room" 
     expect send("ann", "commit").starts_with("! That couldn't be saved")
     set_disk_fault(:ok)
     expect reward("ann", "commit") == "You fixed 2 failures, and earn 4 points."
+  })
+}
+
+// ## Renewing
+
+const not_worn = "! A gate can only be renewed once it has 10 swaps left or fewer."
+const no_such_gate = "! There's no such gate. Try: look"
+
+// Has a team of new players release a row that comes out in order, within their pace. The usual
+// row swaps only at 4 E F.
+fn wear(team: Str, times: Size, row: Str = "1 2 3 4 6 5") {
+  connect(team)
+  commands = List.filled_by(times, i => {
+    if i % 5 == 0 { "join {team}{i}\nchallenge {row}" } else { "challenge {row}" }
+  })
+
+  expect send(team, commands.join("\n")).count("The gates held.") == times
+}
+
+test "a starting gate is renewed once it has ten swaps left, and is then its renewer's" {
+  with_server(() => {
+    names: List<Text> = ["ann", "bo"]
+    returns = names.map(name => (name, join(name)))
+    expect challenge("bo", "1 6 2 3 4 5") == "You found failure 162345, and earn 2 points!"
+    wear("first", 39)
+    _ = listen("bo")
+    expect send("ann", "renew 4 e f") == not_worn
+    expect listen("bo") == [] and send("bo", "look").contains("4 E F  11 swaps left\n")
+
+    wear("second", 1)
+    for name in names { _ = listen(name) }
+    expect exchange("ann", "RENEW 4 f e\n") == ["Renewed 4 E F. It has 50 swaps left (it had 10)."]
+    expect listen("bo") == ["* ann renewed 4 E F."]
+    picture = send("ann", "look")
+    expect picture.contains("4 E F  50 swaps left  by ann\n")
+    expect picture.contains("5 D E  49 swaps left\n")
+    expect last_line(picture)
+      == "The fountain sorts 468 of the 720 arrangements, and has 1 failure to fix."
+    expect last_line(send("ann", "scores")) == "You have 0 points."
+    expect last_line(send("bo", "scores")) == "You have 2 points."
+    expect send("ann", "renew 4 e f") == not_worn
+
+    end_server(each(Ending.all))
+    come_back(returns)
+    expect send("ann", "look") == picture
+    wear("third", 49)
+    expect send("ann", "renew 4 e f") == "Renewed 4 E F. It has 50 swaps left (it had 1)."
+    expect send("ann", "remove 4 e f")
+      == "Removed 4 E F. The fountain sorts 216 of the 720 arrangements (it was 468)."
+  })
+}
+
+test "a renewal needs a name and a gate that's still there, and can't be planned" {
+  with_server(() => {
+    _ = join("ann")
+    wear("team", 50)
+    expect send("ann", "renew 4 e f") == no_such_gate
+    expect send("ann", "plan renew 4 E F")
+      == "! Try: plan, plan build, plan remove, plan try, plan drop, plan clear, or commit"
+
+    connect("visitor")
+    expect send("visitor", "renew 1 a f") == "! You need a name for that. Try: join NAME"
+    for connection in ["ann", "visitor"] {
+      expect send(connection, "renew 9 a b")
+        == "! Give a height from 1 to 8 and two different tubes from A to F, as in: 3 A D"
+    }
+  })
+}
+
+test "a refused renewal counts as a build" {
+  with_server(() => {
+    _ = join("ann")
+    (gate, refusal) = each(("8 a b", no_such_gate), ("1 a f", not_worn))
+    replies = exchange("ann", "{"renew {gate}\n".repeat(24)}build 8 a b\nrenew {gate}\n")
+    expect replies.size == 26 and replies[..24].all(reply => reply == refusal)
+    expect replies[24] == too_fast and replies[25] == too_fast
+  })
+}
+
+test "a renewal that's made counts as one build" {
+  with_server(() => {
+    _ = join("ann")
+    wear("team", 40)
+    replies = send("ann", "renew 4 e f\n{"build 8 a b\nremove 8 a b\n".repeat(12)}").lines()
+    expect replies.size == 25 and replies[0].starts_with("Renewed")
+    expect replies.find(too_fast) == 24
+  })
+}
+
+test "a renewed gate is no longer idle, until twenty more random rows have passed it" {
+  with_beat("5m", () => {
+    _ = join("ann")
+    _ = send("ann", "watch\nbuild 8 e f")
+    wear("team", 40, "1 6 2 3 4 5")
+    _ = send("ann", "build 7 e f")  // Now 8 E F never swaps.
+    wait(100m)
+    expect send("ann", "look").contains("8 E F  10 swaps left  by ann  << IDLE\n")
+
+    expect send("ann", "renew 8 e f") == "Renewed 8 E F. It has 50 swaps left (it had 10)."
+    for _ in 0..20 {
+      expect send("ann", "look").contains("8 E F  50 swaps left  by ann\n")
+      wait(5m)
+      expect listen("ann").count(line => line.starts_with("* A row rises")) == 1
+    }
+
+    expect send("ann", "look").contains("8 E F  50 swaps left  by ann  << IDLE\n")
+  })
+}
+
+test "renewing another player's working gate is no way to take it out" {
+  with_server(() => {
+    for name in ["ann", "bo"] { _ = join(name) }
+    _ = send("ann", "build 8 e f")
+    wear("team", 40, "1 6 2 3 4 5")
+    expect send("bo", "renew 8 e f") == "Renewed 8 E F. It has 50 swaps left (it had 10)."
+    expect listen("ann").last() == "* bo renewed 8 E F."
+    expect send("bo", "look").contains("8 E F  50 swaps left  by ann\n")
+
+    expect send("bo", each("remove 8 e f", "plan remove 8 e f"))
+      == "! Only its builder can remove that gate, unless it goes idle."
+    expect send("ann", "remove 8 e f").starts_with("Removed 8 E F.")
   })
 }

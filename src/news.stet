@@ -12,6 +12,7 @@ pub type Event =
   | joined(Name)
   | built(builder: Name, link: Link, fixes: Fixes)
   | removed(builder: Name, link: Link, fixes: Fixes)
+  | renewed(player: Name, link: Link)
   | committed(builder: Name, steps: List<Step>, fixes: Fixes)
   | challenged(challenger: Name, row: Row, judgment: Judgment)
   | rose(row: Row, links: List<Link>)

@@ -13,6 +13,7 @@ pub type Command =
   | look
   | build(Link)
   | remove(Link)
+  | renew(Link)
   | plan(PlanCommand)
   | commit
   | challenge(Row)
@@ -33,6 +34,7 @@ pub const help = """
     look                    see the gates
     build 3 A D             connect tubes A and D at height 3
     remove 3 A D            take out a gate of your own, or an idle one
+    renew 3 A D             make a gate as good as new, once it has 10 swaps left or fewer
     plan build 3 A D        add a step to your private plan, and see what it would do
     plan remove 3 A D       add a removal to it
     plan                    see its steps, and the gates that they would leave
@@ -59,6 +61,7 @@ pub fn parse(line: [u8]) -> Command fails Refusal {
     "look" => :look
     "build" => :build(parse_link(arguments) else fail Refusal.gate_usage)
     "remove" => :remove(parse_link(arguments) else fail Refusal.gate_usage)
+    "renew" => :renew(parse_link(arguments) else fail Refusal.gate_usage)
     "plan" => :plan(parse_plan(arguments))
     "commit" if arguments.is_empty() => :commit
     "commit" => fail Refusal.plan_usage
@@ -127,6 +130,9 @@ expect parse(each("build 8 A F", "build 8 f a")) == :build(Link { height: 8, lef
 expect parse(
   "build {each("", "0 a b", "9 a b", "1 a a", "1 a g", "1 1 2", "1 ab c", "1 a b c")}"
 ) fails :gate_usage
+
+expect parse("RENEW 4 f e") == :renew(Link { height: 4, left: 4, right: 5 })
+expect parse("renew {each("", "9 a b", "1 a a", "1 a b c")}") fails :gate_usage
 
 expect parse("challenge 99 0 7 7 1 2") == :challenge([99, 0, 7, 7, 1, 2])
 

@@ -1,6 +1,7 @@
 // Puts what has happened into words.
 import ./arrangements { Arrangement, Points }
 import ./fountain { Fixes, Fountain, Judgment, Progress }
+import ./gates { SwapsLeft, swaps_per_gate }
 import ./pictures { gate_name }
 import ./plans { Blocked, Plan, Step }
 import ./players { Name }
@@ -27,6 +28,10 @@ pub fn look(state: Fountain) -> Text {
 
 pub fn rebuilt(verb: Str, link: Link, progress: Progress) -> Text {
   "{verb} {gate_name(link)}. {outcome(progress)}"
+}
+
+pub fn renewed(link: Link, swaps_before: SwapsLeft) -> Text {
+  "Renewed {gate_name(link)}. It has {swaps_per_gate} swaps left (it had {swaps_before})."
 }
 
 pub fn committed(step_count: Size, progress: Progress) -> Text {

@@ -200,6 +200,10 @@ fn Session.run(edit self, command: Command, socket: net.Conn) -> Text {
       builder = @take_turn(pace.rebuilding)
       reports.rebuilt("Removed", link, save(state => state.remove(builder, link)))
     }
+    :renew(link) => {
+      player = @take_turn(pace.rebuilding)
+      reports.renewed(link, save(state => state.renew(player, link)))
+    }
     :plan(planning) => @work_on_plan(planning)
     :commit => @commit()
     :challenge(row) => {
