@@ -1224,3 +1224,54 @@ test "renewing another player's working gate is no way to take it out" {
     expect send("ann", "remove 8 e f").starts_with("Removed 8 E F.")
   })
 }
+
+test "when two players renew a gate at once, only one does, and it's theirs" {
+  with_server(() => {
+    for name in ["ann", "bo"] { _ = join(name) }
+    wear("team", 40)
+    close("team")
+    replies = simulate(only: [], () => tasks.map(["ann", "bo"], name => send(name, "renew 4 e f")))
+    expect replies.sorted() == [not_worn, "Renewed 4 E F. It has 50 swaps left (it had 10)."]
+
+    winner = if replies[0] == not_worn { "bo" } else { "ann" }
+    expect send("ann", "look").contains("4 E F  50 swaps left  by {winner}\n")
+  })
+}
+
+test "a renewal that races a gate's last swap comes wholly before it, or finds no gate" {
+  with_server(() => {
+    for name in ["ann", "bo"] { _ = join(name) }
+    wear("team", 49)
+    close("team")
+    (renewed, judged) = simulate(only: [], () => {
+      tasks.all(() => send("ann", "renew 4 e f"), () => challenge("bo", "1 2 3 4 6 5"))
+    })
+
+    expect judged == "The gates held. No points."
+    picture = send("ann", "look")
+    if renewed == no_such_gate {
+      expect not picture.contains("4 E F")
+    } else {
+      expect renewed == "Renewed 4 E F. It has 50 swaps left (it had 1)."
+      expect picture.contains("4 E F  49 swaps left  by ann\n")
+    }
+  })
+}
+
+test "whatever fails, a renewal is saved whole or not at all, and kept if it was confirmed" {
+  with_server(() => {
+    ann_returns = join("ann")
+    wear("team", 40)
+    close("team")
+    before = send("ann", "look")
+    reply = simulate(() => send("ann", "renew 4 e f"))
+
+    power_loss()
+    come_back([("ann", ann_returns)])
+    after = send("ann", "look")
+    if reply.starts_with("Renewed") or after != before {
+      expect after == before.replace("4 E F  10 swaps left", "4 E F  50 swaps left  by ann")
+      expect not reply.contains("nothing has changed")
+    }
+  })
+}
