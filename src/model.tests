@@ -117,6 +117,15 @@ fn Model.rebuild(edit self, name: Str, steps: [plans.Step]) -> Bool {
   true
 }
 
+// Returns the swaps that the gate had left, or none if it can't be renewed.
+fn Model.renew(edit self, name: Str, index: Int) -> Int? {
+  was = copy @gates[index]
+  if was.swaps < 40 { return none }
+  @gates[index] = ModelGate { link: was.link, builder: name }
+  if was.builder is not none and was.unused_rows < 20 { @gates[index].builder = was.builder }
+  50 - was.swaps
+}
+
 // Returns the news of what the row did to the gates.
 fn Model.wear(edit self, row: Row, is_fresh: Bool) -> List<Event> {
   swapped = @rise(row).1
@@ -179,6 +188,7 @@ type Step =
   | build(Who, Link)
   | plug_the_gap(Who)
   | remove(Who, from_newest: u8)
+  | renew(Who, from_most_worn: u8)
   | plan(Who, plans.Step)
   | plan_renewal(Who, from_newest: u8)
   | commit(Who)
@@ -212,6 +222,7 @@ fn take_step(edit state: Fountain, edit model: Model, step: Step) {
 
       expect was_removed == model.rebuild(who.name, [:remove(model.gates[index].link)])
     }
+    :renew(who, from_most_worn) => renew_gate(edit state, edit model, who, from_most_worn)
     :plan(who, next) => add_to_plan(state, edit model, who, next)
     :plan_renewal(who, from_newest) => {
       if model.gates.is_empty() { return }
@@ -228,6 +239,21 @@ fn take_step(edit state: Fountain, edit model: Model, step: Step) {
     :challenge_favorite(who, favorite) =>
       take_step(edit state, edit model, :challenge(who, favorite.row))
     :beats(fresh, repeats) => for _ in 0..repeats { take_beat(edit state, edit model, fresh) }
+  }
+}
+
+fn renew_gate(edit state: Fountain, edit model: Model, who: Who, from_most_worn: u8) {
+  if model.gates.is_empty() { return }
+  by_wear = List.filled_by(model.gates.size, i => i).sorted_by(i => -model.gates[i].swaps)
+  index = by_wear[Int(from_most_worn) % by_wear.size]
+  link = model.gates[index].link
+  seen = state.news.count
+  if model.renew(who.name, index) is some(swaps_before) {
+    expect state.renew(who.name, link) == swaps_before
+    expect state.news.since(seen) == [:renewed(who.name, link)]
+  } else {
+    expect state.renew(who.name, link) fails :not_worn
+    expect state.news.count == seen
   }
 }
 
@@ -300,6 +326,16 @@ test "the fountain agrees with a plain model through long games" {
 test "the fountain agrees with a plain model through long games with plans" {
   var rng = random.new(each(0..20))
   play(List.filled_by(300, _ => random_step_with_plans(edit rng)))
+}
+
+test "the fountain agrees with a plain model through long games with renewals" {
+  var rng = random.new(each(0..20))
+  play(List.filled_by(400, _ => random_step_with_renewals(edit rng)))
+}
+
+fn random_step_with_renewals(edit rng: random.Rng) -> Step {
+  who = Who.all[rng.below(Who.all.size)]
+  if rng.below(4) == 0 { :renew(who, u8(rng.below(3))) } else { random_step_with_plans(edit rng) }
 }
 
 // Other moves and beats fall between a plan's steps and its commit.
