@@ -1190,7 +1190,7 @@ test "a renewal that's made counts as one build" {
   })
 }
 
-test "a renewed gate is no longer idle, until twenty more random rows have passed it" {
+test "an idle gate that's renewed is its renewer's, and is idle again after twenty random rows" {
   with_beat("5m", () => {
     _ = join("ann")
     _ = send("ann", "watch\nbuild 8 e f")
@@ -1199,14 +1199,16 @@ test "a renewed gate is no longer idle, until twenty more random rows have passe
     wait(100m)
     expect send("ann", "look").contains("8 E F  10 swaps left  by ann  << IDLE\n")
 
-    expect send("ann", "renew 8 e f") == "Renewed 8 E F. It has 50 swaps left (it had 10)."
+    _ = join("bo")
+    renewer = each("ann", "bo")
+    expect send(renewer, "renew 8 e f") == "Renewed 8 E F. It has 50 swaps left (it had 10)."
     for _ in 0..20 {
-      expect send("ann", "look").contains("8 E F  50 swaps left  by ann\n")
+      expect send("ann", "look").contains("8 E F  50 swaps left  by {renewer}\n")
       wait(5m)
       expect listen("ann").count(line => line.starts_with("* A row rises")) == 1
     }
 
-    expect send("ann", "look").contains("8 E F  50 swaps left  by ann  << IDLE\n")
+    expect send("ann", "look").contains("8 E F  50 swaps left  by {renewer}  << IDLE\n")
   })
 }
 
