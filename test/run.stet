@@ -1,7 +1,7 @@
 // Plays the largest game on the built server, over real sockets: every gate wears out, all 719
 // failures are found in front of a crowd, with a kill partway, a flood of clients asks for them,
 // and one builder fixes them all, and then all again for nothing. Another then fixes them all with
-// one commit of the longest plan.
+// one commit of the longest plan, and a third tries to renew every gate of that full fountain.
 // It's run in an empty folder, with the program's path in PROGRAM and a free port in PORT.
 import exec
 import net
@@ -167,6 +167,26 @@ fn mend_by_plan(sign_in: Str, challenges: [Text]) {
   stop_cleanly(server)
 }
 
+// A backward row wears five of the planner's gates. Their renewals survive a kill.
+fn renew_the_full_fountain() {
+  first_server = start_server("1h")
+  _ = release_together("wearer", List.filled(40, Text("challenge 99 98 97 96 95 94")))
+  watchers = gather_watchers()
+  spare_renewals = spare_gates.map(gate => "renew {gate}").join("\n")
+  replies = visit("join keeper\n{spare_renewals}\n{for_every_gate("renew")}")
+  if replies.count("(it had 10).") != 5 or replies.count("can only be renewed") != 19 {
+    panic("expected 5 renewals and 19 refusals, but got {replies}")
+  }
+
+  _ = read_until(watchers[0], "* keeper renewed 2 D E.")
+  _ = exec.stop(first_server, :kill, 10s)
+
+  server = start_server("1h")
+  picture = visit("look")
+  if picture.count("50 swaps left  by planner") != 24 { panic("a renewal is missing: {picture}") }
+  stop_cleanly(server)
+}
+
 fn main() {
   challenges = all_challenges()
   first_server = start_server("10ms")
@@ -195,4 +215,5 @@ fn main() {
   sign_in = mended.cut_text("keep this line: ").1 else panic("no key in {mended}")
   mend_again(sign_in.cut('\n').0, challenges)
   mend_by_plan(sign_in.cut('\n').0, challenges)
+  renew_the_full_fountain()
 }
