@@ -241,6 +241,37 @@ pub fn Fountain.remove(edit self, builder: Name, link: Link) -> Progress {
 
 // Returns the swaps that the gate had left. It stays in place, so there's nothing to fix or pay.
 pub fn Fountain.renew(edit self, player: Name, link: Link) -> SwapsLeft {
+  // Any gate with ten swaps left or fewer can be renewed, and no other can.
+  claim succeeds == ((old @gates).at(link) is some(gate) and gate.swaps_left <= 10)
+  claim if fails { identical(self, old self) }
+
+  // It's then as if the player had just built it, except that a builder keeps one that wasn't idle.
+  claim if succeeds {
+    (old @gates).at(link) is some(was)
+      and result == was.swaps_left
+      and @gates.at(link) == gates.Gate {
+        link,
+        builder: if was.builder is none or was.is_idle() { player } else { was.builder },
+        swaps_left: 50,
+        rows_since_swap: 0,
+      }
+  }
+
+  // Nobody can use it to get hold of a builder's working gate, or to leave that open to removal.
+  claim every place: Link {
+    if (old @gates).at(place) is some(was) and was.builder is not none and not was.is_idle() {
+      @gates.at(place) is some(now) and now.builder == was.builder and not now.is_idle()
+    }
+  }
+
+  // Every row rises as it did, and no other gate, no failure and no score changes.
+  claim @gates.links() == (old @gates).links()
+  claim every other: Link {
+    if other != link { @gates.at(other) == (old @gates).at(other) }
+  }
+
+  claim identical(self, Fountain { ..old self, gates: @gates, news: @news })
+
   swaps_before = @gates.renew(link, player)
   @news.tell(:renewed(player, link))
   swaps_before

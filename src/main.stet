@@ -14,6 +14,7 @@ import ./talk
 // Session.run proves whose name a move is made under, so there must be no way round it.
 claim never uses Fountain.build except [talk.Session.run]
 claim never uses Fountain.remove except [talk.Session.run]
+claim never uses Fountain.renew except [talk.Session.run]
 claim never uses Fountain.commit except [talk.Session.run]
 claim never uses Fountain.challenge except [talk.Session.run]
 

@@ -7,6 +7,7 @@ import server/rate { Rate }
 import server/saved_state
 import ./bulletins { Audience }
 import ./fountain { Fountain, Judgment, Progress, database, save }
+import ./gates { SwapsLeft }
 import ./pace
 import ./plans { Blocked, Plan }
 import ./players { Name }
@@ -146,6 +147,7 @@ fn Session.run(edit self, command: Command, socket: net.Conn) -> Text {
   // A move is made under the name that this connection has joined with, and is the one asked for.
   claim before Fountain.build(_, name, link) { name == old @player and command == :build(link) }
   claim before Fountain.remove(_, name, link) { name == old @player and command == :remove(link) }
+  claim before Fountain.renew(_, name, link) { name == old @player and command == :renew(link) }
   claim before Fountain.challenge(_, name, row) {
     name == old @player and command == :challenge(row)
   }
@@ -170,6 +172,9 @@ fn Session.run(edit self, command: Command, socket: net.Conn) -> Text {
   claim before reports.rebuilt(_, _, told) { last save<Progress> returned saved and saved == told }
   claim before reports.committed(_, told) { last save<Progress> returned saved and saved == told }
   claim before reports.challenged(_, told) { last save<Judgment> returned saved and saved == told }
+
+  // Nor are they told of a renewal before then.
+  claim before reports.renewed(_, told) { last save<SwapsLeft> returned saved and saved == told }
 
   @has_sent_command = true
   match command {
