@@ -37,7 +37,8 @@ The game is for people who mean well. If you run a server, know that:
 - A vandal can idle a good gate, by building a copy just under it, and then remove both. They can
   also keep a useless gate from going idle, by rebuilding it.
 - A local or private address can take every connection.
-- Once a plan has been committed, a build from before plans refuses to open the saved game.
+- Once a plan has been committed, a build from before plans refuses to open the saved game. So does
+  one from before `renew`, once a gate has been renewed.
 
 ## How to play
 | Command | What it does |
@@ -45,6 +46,7 @@ The game is for people who mean well. If you run a server, know that:
 | `join NAME`, `join NAME KEY` | Become a player, or come back as one. A visitor can only look on. |
 | `look` | Draw the gates, with their wear, and highlight the idle ones. |
 | `build 3 A D`, `remove 3 A D` | Add or take out a gate between two tubes, at a height from 1 to 8. |
+| `renew 3 A D` | Make a gate as good as new where it stands, once it has 10 swaps left or fewer. |
 | `plan build 3 A D`, `plan remove 3 A D` | Add a step to your private plan, and see its forecast. |
 | `plan` | List the steps, and draw the gates that they would leave. |
 | `plan try 6 5 4 3 2 1` | See a row rise through those gates. It finds, wears and earns nothing. |
@@ -69,7 +71,10 @@ The game is for people who mean well. If you run a server, know that:
 - **Returns.** Every five seconds the fountain releases a row. Every other one is a known failure,
   if there are any, and the rest are random.
 - **Wear.** A gate is gone after 50 swaps. It's idle once 20 random rows have passed since its last
-  swap, and then anyone may remove it.
+  swap or renewal, and then anyone may remove it.
+- **Renewing.** Any player may renew a worn gate, which gives it 50 swaps again. It becomes theirs,
+  except that another player's gate only changes hands if it's idle. A renewal earns nothing, counts
+  as a build toward your pace, and can't be a step of a plan.
 
 A line that begins with `*` is news, and one that begins with `!` is a refusal. NOTES.md has the
 smaller rules.
@@ -85,6 +90,11 @@ smaller rules.
 - Only the random rows count toward the 20 that make a gate idle, and any swap starts that count
   again. That those rows are varied is only tested.
 - A gate can be removed exactly when it's the player's own or idle, and no other is touched.
+- `renew` works on a gate exactly when it has 10 swaps left or fewer. It then has 50, and its count
+  toward idleness starts again. It becomes the renewer's if it had no builder or was idle, and
+  otherwise keeps its builder.
+- A renewal never changes how any row rises, and changes no other gate, no failure and no score.
+  It's only reported once the store has confirmed a change. That it survives a crash is only tested.
 
 **Points**
 - A challenge is judged against the gates in place at its release. It's paid exactly when it comes
@@ -138,13 +148,13 @@ stays with its first key, points are never taken away, a failure stays as found 
 a payment stays on record, and the points earned add up to those that go on record.
 
 ## What's only tested
-Whole games are compared with a plain model, which covers the amounts paid, wear, idleness, their
-news, and which row each beat releases. The real server is run on a simulated network and disk, for
-parsing, signing in, pictures, trials, drops, returns, news, pace, races, and points and commits
-that survive a crash. A script has the built server pay for all 719 failures in front of 500
-watchers, and keep serving a player while 400 clients try to fill its memory. It then has one
-builder fix all 719, and after a kill fix them again for nothing. Another fixes them all with one
-commit of 24 steps.
+Whole games are compared with a plain model, which covers the amounts paid, wear, idleness,
+renewals, their news, and which row each beat releases. The real server is run on a simulated
+network and disk, for parsing, signing in, pictures, trials, drops, returns, news, pace, races, and
+points, commits and renewals that survive a crash. A script has the built server pay for all 719
+failures in front of 500 watchers, and keep serving a player while 400 clients try to fill its
+memory. It then has one builder fix all 719, and after a kill fix them again for nothing. Another
+fixes them all with one commit of 24 steps, and a third renews the worn ones among those gates.
 
 The limit on wrong keys is tested apart from the server, since it spares local addresses and every
 test's client has one.
