@@ -80,12 +80,20 @@ A line that begins with `*` is news, and one that begins with `!` is a refusal. 
 smaller rules.
 
 ## What's proved
+These rules are proved of the moves themselves. The steps around a move are only tested:
+- reading your command, and passing it on unless you have no name or are too fast
+- saving the move, so that it survives a crash whole or not at all. It's only proved that you aren't
+  told a move's result until the store, which keeps the saved game, has confirmed a change.
+- choosing which refusal to give, and putting the result into words and pictures.
+
+The proofs take the store on trust, and don't rule out a panic or a hang.
+
 **Rows and gates**
 - Every row reaches the surface with exactly the numbers it started with. It meets every gate in
   place, from the bottom up, and each sends the smaller number left.
 - No tube belongs to two gates at the same height, and a gate can always be built where both of its
   tubes are free.
-- A gate starts with 50 swaps. Each challenge and beat wears it by one if it swaps there, and
+- A gate starts with 50 swaps. Each row that's released wears it by one if it swaps there, and
   nothing else wears it.
 - Only the random rows count toward the 20 that make a gate idle, and any swap starts that count
   again. That those rows are varied is only tested.
@@ -94,7 +102,6 @@ smaller rules.
   toward idleness starts again. It becomes the renewer's if it had no builder or was idle, and
   otherwise keeps its builder.
 - A renewal never changes how any row rises, and changes no other gate, no failure and no score.
-  It's only reported once the store has confirmed a change. That it survives a crash is only tested.
 
 **Points**
 - A challenge is judged against the gates in place at its release. It's paid exactly when it comes
@@ -103,45 +110,41 @@ smaller rules.
 - Changing a row's numbers while keeping their order doesn't make it a new failure, and rows in
   different orders are never the same one. Equal numbers count from left to right.
 - A build, a removal or a commit pays its builder, and nobody else, exactly the worth of the other
-  players' failures that it fixed and that haven't paid them for a fix before. A beat pays nobody,
-  and nor does a fix by wear.
-- Each fix that pays goes on record and stays there, so no arrangement pays the same player twice
-  for fixing it. That the record survives a crash is only tested. A find, a fix of one's own
-  failure, a fix by wear and another builder's fix never use up that one payment.
-- No change takes points away, and a move's reward is only reported once the store has confirmed a
-  change. That this change holds the move, and survives a crash, is only tested.
+  players' failures that it fixed and that haven't paid them for a fix before. The fountain's own
+  rows pay nobody, and nor does a fix by wear.
+- Each fix that pays stays on record, so no arrangement pays the same player twice for fixing it. A
+  find, a fix of your own failure, a fix by wear and another builder's fix never use that up.
+- Points are never taken away.
 
 **Failures**
 - A challenge's wrong row becomes known, unless that row wears out a gate and so fixes itself. It
   stays known, with its finder and worth, until the gates sort every row that has its arrangement.
-- After every change, each known failure has a row that the present gates get wrong, and that's the
-  row that returns. This is proved from a new fountain on, and nothing checks it of a saved one.
-- While any failure is known, every other beat releases one. They go in the order of their numbers,
-  and none returns twice while another waits, whatever is found or fixed meanwhile. That the beats
-  keep coming, and that watchers are shown the right row, are only tested.
+- Each known failure always has a row that the present gates get wrong, and that's the row that
+  returns. This holds from a new fountain on, but isn't checked when a saved game is opened.
+- While any failure is known, every second row that the fountain releases is one of them. They go in
+  the order of their numbers, and none returns twice while another waits, whatever is found or fixed
+  meanwhile. That the rows keep coming is only tested.
 
 **Plans**
 - A step is added exactly when the plan has fewer than 24, and it and every earlier step would be
-  allowed in their turn. Which refusal is given otherwise is only tested.
+  allowed in their turn. That your plan keeps your steps from one command to the next, and when it's
+  emptied, are only tested.
 - A commit leaves the gates as if its steps had been made one by one. If any of them would be
   refused, it changes nothing. It can't touch someone else's gate unless that's idle.
-- No command makes more than one change to the store, so no row meets half of a commit. That a crash
-  leaves all of it or none is only tested.
+- A commit is one change to the saved game, so no row meets half of it.
 - A commit fixes exactly the known failures that its final gates sort.
-- No `plan` command makes a change to the store, which holds the gates, failures, scores and news.
-- A commit sorts, fixes and pays exactly what a forecast for its final gates would have said just
-  before. That the builder is shown that forecast, and when a plan is emptied, are only tested.
+- No `plan` command changes any gate, failure, score or news.
+- A commit sorts, fixes and pays exactly what a forecast made just before it would say. That you're
+  shown that forecast is only tested. So is the count of arrangements sorted, wherever it appears.
 
 **Names**
-- A name stays with its first key. A command only gives its connection a name by saving it as a new
-  one, or with a key that has the right SHA-256 hash, and each move is made under that name. That a
-  new connection has no name, and that keys are long and differ, are only tested.
-- A connection's earlier replies, such as a new key, have been sent before its next command runs.
+- A name stays with its first key. You only get a name by signing up for a new one, or by giving a
+  key with the right SHA-256 hash, and your moves are made under that name. That a new connection
+  has no name, and that keys are long and differ, are only tested.
+- Text that's been written to a connection is sent before its next command runs. That each reply,
+  such as a new key, is written straight away is only tested.
 - What `look`, `failures` and `replay` show doesn't depend on anyone's key. For `scores`, the news,
   the replies to moves, the log and the disk, it's only tested that no key is given away.
-
-The proofs are about calls that return, and take the store's tables on trust. They begin with a
-parsed command, and end before a result is put into words.
 
 Five of those rules are also checked on every change, and nothing is saved if one is broken: a name
 stays with its first key, points are never taken away, a failure stays as found until it's fixed,
