@@ -40,3 +40,46 @@ README.md or NOTES.md already names each of these but the last. I saw each one h
 8. **The server follows a data folder that's moved while it runs.** I renamed it and put a copy in
    its place. Ann was then told of 2 points, with no warning in the log, and had 0 after a restart
    on the copy. So stop the server before moving or restoring the folder.
+
+## 2027-01-07, at c76bf23
+**No bug found.** The code is the same as in the review above, so this one looked elsewhere. All of
+it was tried on the built server.
+
+- **News and pictures.** While 8 players moved at once, a watcher rebuilt four games from the news
+  alone. Its gates, wear and points agreed with 8,922 replays, 8,378 other rows, and what each player
+  was told. The fountain rests after connections are reset, and doesn't rush after a pause.
+- **Long play.** 100,000 names earned 600,000 points in 32 MB, through rewrites of the store and
+  restarts after SIGKILL, SIGTERM, SIGHUP and SIGINT. At each, 4,000 sampled names had their exact
+  points. When memory ran short, moves were refused as not saved, and later ones worked.
+- **Failing writes.** With the file size capped at four different points, moves were refused, and no
+  name was lost or wrongly taken. Play, news and a waiting plan went on once the cap was lifted. If
+  the data folder is deleted while in use, moves are refused too.
+- **Saved files.** Each was removed or emptied, and the journal was cut, zeroed or altered at about
+  50 places, after a kill and after a clean stop. Only item 9 lost anything, apart from removing the
+  whole store. All 25 copies taken during play opened.
+- **Floods.** With 719 failures known, 100 connections sent `failures` or a 24-step `plan` nonstop.
+  Another player's replies took at most 0.11 s.
+- **Clients and flags.** A byte at a time, 20,000 commands and a half-close, telnet negotiation, a
+  byte order mark, odd spaces and names, and odd values of `--listen`, `--data` and `--beat`.
+
+### For the owner to decide
+These are in addition to the eight above. I saw each one happen. README.md or NOTES.md already gives
+the rule behind the last three.
+
+9. **After a kill, a journal that's been cut short can open without its later moves.** The review
+   above says that it's refused, but I only found that always so after a clean stop. Ann was told of
+   2 points, I killed the server and cut the end off `state.1`, and she came back to 0. With nine
+   tenths cut off, her name was gone too. The log reports a cut within a line, but said nothing of
+   one between two moves. A kill alone lost nothing.
+10. **News of an earlier move can come after the reply to a later one.** Bo sent `remove 8 a b` for
+    their own gate, and ann sent `build 8 a b` at the same moment. She read `Built 8 A B. …` and then
+    `* bo removed 8 A B.`, though her gate was still there. That happened in 60 tries of 60. A client
+    that follows the gates from what it reads would get them wrong. Nothing promises this order.
+11. **One name can hold every free place.** A player built in all 14, and kept rebuilding them with
+    two-step commits, within the pace. In nearly five minutes at the default beat, none went idle,
+    though several never swapped. Ann could neither build nor remove the one that she tried.
+12. **A good gate can go idle by chance, with no vandal.** On a new fountain, ann's 8 E F raises the
+    count sorted from 468 to 540. In 10 games of 40 it went idle before any gate wore out, and bo
+    could remove it.
+13. **A crowd can make a prompt reader miss news.** When 300 players joined and challenged at once, a
+    watcher that was reading all the time got `* You fell behind, and missed 75 events.`
