@@ -61,10 +61,18 @@ it was tried on the built server.
   Another player's replies took at most 0.11 s.
 - **Clients and flags.** A byte at a time, 20,000 commands and a half-close, telnet negotiation, a
   byte order mark, odd spaces and names, and odd values of `--listen`, `--data` and `--beat`.
+- **Slow and failed syncs.** When one failed during a sign-up, a challenge or a commit, the player was
+  told that it may not have been saved, and a second `commit` paid just once. During a slow one,
+  nobody saw the unsaved points, and two finders of one failure weren't both paid. Nothing was lost
+  to a stall of 70 s, and a sign-up still got its key when SIGTERM came in the middle of its sync.
+- **Connections and pace.** A new key arrived even when `quit`, a long line or a wrong key came right
+  after it, and the 5,000 commands behind those didn't run. With 40 to 1,024 file descriptors, a full
+  server turned newcomers away and still saved moves. Three connections under one name shared exactly
+  one pace for 31 s.
 
 ### For the owner to decide
 These are in addition to the eight above. I saw each one happen. README.md or NOTES.md already gives
-the rule behind the last three.
+the rule behind each from 11 on.
 
 9. **After a kill, a journal that's been cut short can open without its later moves.** The review
    above says that it's refused, but I only found that always so after a clean stop. Ann was told of
@@ -83,3 +91,12 @@ the rule behind the last three.
     could remove it.
 13. **A crowd can make a prompt reader miss news.** When 300 players joined and challenged at once, a
     watcher that was reading all the time got `* You fell behind, and missed 75 events.`
+14. **One forgotten watcher wears the whole fountain away.** A visitor sent `watch` and nothing more.
+    In five games, all ten gates were gone after 126 to 151 rows, which is under 13 minutes at the
+    default beat. The fountain then sorted 1 arrangement of the 720.
+15. **A builder is paid for fixing what they broke.** On a perfect fountain, ann removed her 3 C F, bo
+    found two failures, and she built it again. Each earned 4 points, and 4 more by doing it again
+    with two other rows. One person can hold both names.
+16. **A line can stay unfinished for over five minutes, if it keeps growing.** A challenge sent in
+    pieces 58 s apart was accepted after 348 s. A line that got no more bytes closed its connection,
+    so the five minutes in NOTES.md are of silence.
