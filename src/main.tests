@@ -3,6 +3,7 @@ import codec
 import tasks
 import server/scenarios {
   checkpoint, close, kill, wait, power_loss, send_sigterm, set_disk_fault, start, write_bytes,
+  write_bytes_until,
 }
 import ./players
 
@@ -695,6 +696,41 @@ test "news doesn't spoil a line that's half typed" {
     _ = join("ann")
     expect listen("bo") == ["* ann joined."]
     expect exchange("bo", "ures\n") == ["No failure is known. Can you find one?"]
+  })
+}
+
+// Sends commands, and leaves their replies unread.
+fn post(connection: Str, commands: Str) {
+  _ = write_bytes_until(connection, "{commands}\n", 0s, _ => true)
+}
+
+test "news of a move comes before the reply to a later one, and after that to an earlier one" {
+  with_server(() => {
+    for name in ["ann", "bo", "cy"] { _ = join(name) }
+    _ = send("bo", "build 8 a b")
+    for name in ["ann", "cy"] { _ = listen(name) }
+
+    // While the disk is busy with cy's row, the other two moves wait to be saved together.
+    set_disk_fault(:slow(2s))
+    if each(false, true) { expect exchange("cy", "challenge 1 2 3 4 5 6\n") == [] }
+    post("bo", "remove 8 a b")
+    wait(10ms)
+    post("ann", "build 8 a b")
+    wait(1m)
+
+    unchanged = "The fountain sorts 468 of the 720 arrangements (it was 468)."
+    expect listen("ann") == ["* bo removed 8 A B.", "Built 8 A B. {unchanged}"]
+    expect listen("bo") == ["Removed 8 A B. {unchanged}", "* ann built 8 A B."]
+  })
+}
+
+test "news of what a challenge caused follows its whole reply" {
+  with_server(() => {
+    wear("team", 49)
+    _ = join("ann")
+    lines = exchange("ann", "challenge 1 2 3 4 6 5\n")
+    expect lines.last_items(2) == ["The gates held. No points.", "* Gate 4 E F wore out!"]
+    expect lines.count(line => line.starts_with("*")) == 1
   })
 }
 
