@@ -1,5 +1,6 @@
 // These tests run the real main on a simulated network, disk and clock.
 import codec
+import random
 import tasks
 import server/scenarios {
   checkpoint, close, kill, wait, power_loss, send_sigterm, set_disk_fault, start, write_bytes,
@@ -699,9 +700,10 @@ test "news doesn't spoil a line that's half typed" {
   })
 }
 
-// Sends commands, and leaves their replies unread.
-fn post(connection: Str, commands: Str) {
-  _ = write_bytes_until(connection, "{commands}\n", 0s, _ => true)
+// Sends commands without waiting for their replies, and returns the lines that had already arrived.
+fn post(connection: Str, commands: Str) -> List<Text> {
+  reply = write_bytes_until(connection, "{commands}\n", 0s, _ => true)
+  reply.bytes().utf8_lossy().lines().map(line => "{line}")
 }
 
 test "news of a move comes before the reply to a later one, and after that to an earlier one" {
@@ -713,9 +715,9 @@ test "news of a move comes before the reply to a later one, and after that to an
     // While the disk is busy with cy's row, the other two moves wait to be saved together.
     set_disk_fault(:slow(2s))
     if each(false, true) { expect exchange("cy", "challenge 1 2 3 4 5 6\n") == [] }
-    post("bo", "remove 8 a b")
+    _ = post("bo", "remove 8 a b")
     wait(10ms)
-    post("ann", "build 8 a b")
+    _ = post("ann", "build 8 a b")
     wait(1m)
 
     unchanged = "The fountain sorts 468 of the 720 arrangements (it was 468)."
@@ -732,6 +734,71 @@ test "news of what a challenge caused follows its whole reply" {
     expect lines.last_items(2) == ["The gates held. No points.", "* Gate 4 E F wore out!"]
     expect lines.count(line => line.starts_with("*")) == 1
   })
+}
+
+type Racer = ann | bo | cy
+type Pause = Int where 0 <= it <= 1500  // In milliseconds.
+
+// These contend for two places, and 4 E F is about to wear out.
+table Move | commands: Str {
+  build    | "build 8 a b"
+  remove   | "remove 8 a b"
+  renew    | "renew 4 e f"
+  commit   | "plan build 7 a b\nplan remove 7 a b\ncommit"
+  wear     | "challenge 1 2 3 4 6 5"
+  find     | "challenge 1 6 2 3 4 5"
+}
+
+type Race = List<(Racer, Move, Pause)> where it.size <= 16
+
+// The events that these lines tell of, from the start to the finish. The racer's own moves look
+// alike, whether they're told by a reply or by the news.
+fn story(lines: [Text], racer: Racer) -> List<Text> {
+  start_line = lines.find("* start joined.") else panic("no start in {lines}")
+  finish_line = lines.find("* finish joined.") else panic("no finish in {lines}")
+  lines[start_line..finish_line].filter_map(line => {
+    is_reply = line.cut(' ').0 is "Built" | "Removed" | "Renewed" | "Committed" | "surface"
+    if is_reply or line.starts_with("* {racer.name} ") { return some("my move") }
+    is_picture = ["*  ", "* surface", "* release"].any(prefix => line.starts_with(prefix))
+    if line.starts_with("*") and not is_picture { some("{line}") } else { none }
+  })
+}
+
+fn run_race(race: [(Racer, Move, Pause)]) {
+  with_beat("3s", () => {
+    wear("team", 47)
+    for racer in Racer.all { _ = send(racer.name, "join {racer.name}\nwatch") }
+    _ = send("bystander", "watch")
+    _ = join("start")
+
+    set_disk_fault(:slow(500ms), optional: true)
+    var heard = List.filled(Racer.all.size, List<Text>())
+    for (racer, move, pause) in race {
+      heard[Int(racer)] += post(racer.name, move.commands)
+      wait(Duration.from_ms(pause))
+    }
+
+    set_disk_fault(:ok)
+    wait(1s)
+    _ = join("finish")
+
+    all_news = listen("bystander")
+    for racer in Racer.all {
+      expect story(heard[Int(racer)] + listen(racer.name), racer) == story(all_news, racer)
+    }
+  })
+}
+
+test "each racer reads of every event once, in the order that a bystander does" (race: Race) {
+  run_race(race)
+}
+
+test "that order holds through long and crowded races" {
+  var rng = random.new(each(0..8))
+  run_race(List.filled_by(30, _ => {
+    racer = Racer.all[rng.below(Racer.all.size)]
+    (racer, Move.all[rng.below(Move.all.size)], Pause(rng.below(400)))
+  }))
 }
 
 test "a silent visitor is sent home after half an hour, but a watcher may stay" {
