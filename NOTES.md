@@ -24,6 +24,8 @@
 12. If nothing has changed since the forecast, a commit sorts, fixes and pays exactly what it said.
 13. A renewal never changes how any row rises, and changes no other gate, no failure and no score.
 14. `renew` never renews a gate that has more than 10 swaps left.
+15. I never hear of an earlier event after the reply to a build, removal, renewal, commit or challenge
+    of mine that was made, and I never hear of an event twice.
 
 ## Other rules
 - A new fountain starts with ten of the twelve gates that would sort every row. They have no builder.
@@ -76,6 +78,8 @@
 - `scores` shows the ten best players, with ties in order of name.
 - Players get no news of their own moves, on any connection. A connection that falls over 200 events
   behind is told how many it missed.
+- News of what my move caused, and of anything later, follows its reply. Any other reply, such as a
+  refusal or a welcome, may overtake news that came in while it was being worked on.
 - There's room for one connection for each 600 KB of the server's memory, if it has the file
   descriptors. A newcomer beyond that is told that the fountain is too crowded.
 - A connection is closed for a wrong key, a line of over 256 bytes, a line left unfinished for five

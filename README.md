@@ -76,8 +76,9 @@ The game is for people who mean well. If you run a server, know that:
   except that another player's gate only changes hands if it's idle. A renewal earns nothing, counts
   as a build toward your pace, and can't be a step of a plan.
 
-A line that begins with `*` is news, and one that begins with `!` is a refusal. NOTES.md has the
-smaller rules.
+A line that begins with `*` is news, and one that begins with `!` is a refusal. When a build, removal,
+renewal, commit or challenge of yours is made, news of everything before it comes ahead of its reply,
+and the rest follows. NOTES.md has the smaller rules.
 
 ## What's proved
 These rules are proved of the moves themselves. The steps around a move are only tested:

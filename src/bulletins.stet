@@ -12,9 +12,9 @@ import ./tubes { Link, Row }
 // Everyone hears of finds and of changes to the gates. A watcher also sees each row rise.
 pub data Audience { player: Name?, is_watching: Bool }
 
-pub fn since(latest: News, seen: Int, audience: Audience) -> Text {
-  events = latest.since(seen)
-  missed = latest.count - seen - events.size
+pub fn between(latest: News, seen: Int, end: Int, audience: Audience) -> Text {
+  events = latest.between(seen, end)
+  missed = end - seen - events.size
   var text = ""
   if missed > 0 {
     text.add("* You fell behind, and missed {missed.with_noun("event", "events")}.\n")
@@ -93,8 +93,14 @@ test "a connection that has fallen behind is told what it missed" {
     latest.tell(:wore_out(Link { height: 3, left: 0, right: 3 }))
   }
 
-  text = since(latest, 1, Audience { player: none, is_watching: false })
-  expect text == "* You fell behind, and missed 2 events.\n{"* Gate 3 A D wore out!\n".repeat(200)}"
+  visitor = Audience { player: none, is_watching: false }
+  wore_out = "* Gate 3 A D wore out!\n"
+  missed = "* You fell behind, and missed 2 events.\n"
+  expect between(latest, 1, 203, visitor) == "{missed}{wore_out.repeat(200)}"
+
+  // Ahead of a reply, it's only told of what came before that move.
+  expect between(latest, 1, 5, visitor) == "{missed}{wore_out.repeat(2)}"
+  expect between(latest, 0, 2, visitor) == missed
 }
 
 expect describe(:fixed_by_wear(2), is_watching: false) == "That happened to fix 2 failures."

@@ -296,7 +296,11 @@ fn seen_by_others(ann_key: Str, bo_key: Str) -> List<Text> {
   seen.push(reports.rebuilt("Built", its_fix, state.build("cy", its_fix)))
   state.beat(wrong_row)
   seen.push(reports.scores(state, "cy"))
-  seen.push(bulletins.since(state.news, 0, bulletins.Audience { player: none, is_watching: true }))
+  seen.push(bulletins.between(state.news, 0, state.news.count, bulletins.Audience {
+    player: none,
+    is_watching: true,
+  }))
+
   seen
 }
 

@@ -18,6 +18,9 @@ claim never uses Fountain.renew except [talk.Session.run]
 claim never uses Fountain.commit except [talk.Session.run]
 claim never uses Fountain.challenge except [talk.Session.run]
 
+// A move that was saved in any other way would have its reply overtake earlier news.
+claim never uses fountain.save except [talk.Session.make_move, talk.Session.sign_up, pump.run]
+
 // A beat's row counts toward idleness, so no player may choose it or hurry it.
 claim never uses Fountain.beat except [pump.run]
 

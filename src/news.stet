@@ -36,8 +36,13 @@ pub fn News.tell(edit self, take event: Event) {
   @count += 1
 }
 
-// Returns the events that came after the first `seen`, as far as they're still kept.
-pub fn News.since(self, seen: Int) -> List<Event> { @events.all().from(seen).values() }
+// Returns the events that came after the first `seen`, and are among the first `end`, as far as
+// they're still kept.
+pub fn News.between(self, seen: Int, end: Int) -> List<Event> {
+  @events.all().from(seen).before(end).values()
+}
+
+pub fn News.since(self, seen: Int) -> List<Event> { @between(seen, @count) }
 
 test "only the latest events are kept" {
   var news = News()

@@ -36,6 +36,7 @@ pub const options: listener.Options = listener.Options {
 type Session {
   address_key: u64,
   events_seen: Int,
+  earlier_news: Text = "",  // This goes out ahead of the reply that's being worked on.
   player: Name? = none,
   plan: Plan = Plan(),
   is_watching: Bool = false,
@@ -67,7 +68,7 @@ pub fn handle_connection(edit connection: listener.Connection) {
     line = session.read_line_or_news(edit connection) else continue
     if line.trim().is_empty() { continue }
     reply = session.answer(line, connection.socket)
-    say(edit connection, "{reply}\n")
+    say(edit connection, "{replace(edit session.earlier_news, "")}{reply}\n")
   }
 }
 
@@ -77,10 +78,31 @@ fn say(edit connection: listener.Connection, text: Str) {
   connection.flush()
 }
 
-fn Session.take_news(edit self) -> Text {
-  state = database.state()
-  seen = replace(edit @events_seen, state.news.count)
-  bulletins.since(state.news, seen, Audience { player: @player, is_watching: @is_watching })
+fn Session.take_news(edit self) -> Text { @take_news_until(database.state().news.count) }
+
+fn Session.take_news_until(edit self, end: Int) -> Text {
+  seen = replace(edit @events_seen, end)
+  audience = Audience { player: @player, is_watching: @is_watching }
+  bulletins.between(database.state().news, seen, end, audience)
+}
+
+// Saves a move, and puts the news of all that came before it ahead of its reply. Others may be
+// saved along with it, so only the change itself can tell which those are.
+fn Session.make_move<T: Copy + Owned>(
+  edit self,
+  move: pure fn(edit Fountain) -> T fails Refusal | Blocked uses nothing,
+) -> T {
+  claim if succeeds {
+    last save<(Int, T)> returned saved and identical(saved.1, result)
+  }
+
+  (events_before, outcome) = save(state => {
+    count = state.news.count
+    (count, move(edit state))
+  })
+
+  @earlier_news += @take_news_until(events_before)
+  outcome
 }
 
 // Returns none if there's news before a whole line has arrived.
@@ -169,12 +191,22 @@ fn Session.run(edit self, command: Command, socket: net.Conn) -> Text {
   }
 
   // A player is only told what a move earned once it has been saved.
-  claim before reports.rebuilt(_, _, told) { last save<Progress> returned saved and saved == told }
-  claim before reports.committed(_, told) { last save<Progress> returned saved and saved == told }
-  claim before reports.challenged(_, told) { last save<Judgment> returned saved and saved == told }
+  claim before reports.rebuilt(_, _, told) {
+    last Session.make_move<Progress> returned saved and saved == told
+  }
+
+  claim before reports.committed(_, told) {
+    last Session.make_move<Progress> returned saved and saved == told
+  }
+
+  claim before reports.challenged(_, told) {
+    last Session.make_move<Judgment> returned saved and saved == told
+  }
 
   // Nor are they told of a renewal before then.
-  claim before reports.renewed(_, told) { last save<SwapsLeft> returned saved and saved == told }
+  claim before reports.renewed(_, told) {
+    last Session.make_move<SwapsLeft> returned saved and saved == told
+  }
 
   @has_sent_command = true
   match command {
@@ -199,21 +231,21 @@ fn Session.run(edit self, command: Command, socket: net.Conn) -> Text {
     }
     :build(link) => {
       builder = @take_turn(pace.rebuilding)
-      reports.rebuilt("Built", link, save(state => state.build(builder, link)))
+      reports.rebuilt("Built", link, @make_move(state => state.build(builder, link)))
     }
     :remove(link) => {
       builder = @take_turn(pace.rebuilding)
-      reports.rebuilt("Removed", link, save(state => state.remove(builder, link)))
+      reports.rebuilt("Removed", link, @make_move(state => state.remove(builder, link)))
     }
     :renew(link) => {
       player = @take_turn(pace.rebuilding)
-      reports.renewed(link, save(state => state.renew(player, link)))
+      reports.renewed(link, @make_move(state => state.renew(player, link)))
     }
     :plan(planning) => @work_on_plan(planning)
     :commit => @commit()
     :challenge(row) => {
       challenger = @take_turn(pace.challenges)
-      reports.challenged(row, save(state => state.challenge(challenger, row)))
+      reports.challenged(row, @make_move(state => state.challenge(challenger, row)))
     }
   }
 }
@@ -251,7 +283,7 @@ fn Session.commit(edit self) -> Text {
   plan = @plan
   if plan.steps.is_empty() { fail Refusal.empty_plan }
   pace.keep_to(pace.rebuilding, builder, moves: plan.steps.size)
-  progress = save(state => state.commit(builder, plan))
+  progress = @make_move(state => state.commit(builder, plan))
   @plan = Plan()
   reports.committed(plan.steps.size, progress)
 }
