@@ -646,6 +646,65 @@ test "a gate that never swaps is highlighted, and then anyone can clear it away"
   })
 }
 
+// ## Resting
+
+const resting = "* The fountain is resting. Send any command to wake it."
+
+// Lets beats of ten seconds pass, and returns what has arrived since the connection last read.
+fn listen_for(connection: Str, beats: Int) -> List<Text> {
+  wait(10s * beats, jumps: 2 * beats)
+  listen(connection)
+}
+
+fn is_own_row(line: Str) -> Bool {
+  line.starts_with("* A row rises") or line.ends_with(" returns:")
+}
+
+fn rests_after(row_count: Int, lines: [Text]) -> Bool {
+  lines.count(is_own_row) == row_count and lines.find(resting) == lines.size - 1
+}
+
+test "the fountain rests after forty rows, until a command wakes it" {
+  with_beat("10s", () => {
+    _ = send("watcher", "watch")
+    expect rests_after(40, listen_for("watcher", 41))
+    expect listen_for("watcher", 200) == []
+
+    expect exchange("watcher", " \r\n") == []
+    connect("silent")
+    expect listen_for("watcher", 5) == []
+
+    expect send("watcher", "look").count(" left") == 10
+    expect rests_after(40, listen_for("watcher", 50))
+  })
+}
+
+test "a visitor's refused command starts the count again, and only a watcher hears of the rest" {
+  with_beat("10s", () => {
+    connect("visitor")
+    _ = send("watcher", "watch")
+    first = listen_for("watcher", 39)
+    expect first.count(is_own_row) == 39
+    expect send("visitor", "build 8 a b") == "! You need a name for that. Try: join NAME"
+    expect rests_after(79, first + listen_for("watcher", 50))
+    expect not listen("visitor").has(resting)
+  })
+}
+
+test "a known failure waits through a rest, and then returns in its turn" {
+  with_beat("10s", () => {
+    _ = join("bo")
+    _ = challenge("bo", "1 6 2 3 4 5")
+    _ = send("bo", "watch")
+    lines = listen_for("bo", 50)
+    expect rests_after(40, lines)
+    expect lines.count(line => line == "* Failure 162345 returns:") == 20
+
+    expect last_line(send("bo", "scores")) == "You have 2 points."
+    expect listen_for("bo", 1).filter(is_own_row) == ["* Failure 162345 returns:"]
+  })
+}
+
 // ## News
 
 test "everyone else hears of finds and changes to the gates, in order" {
