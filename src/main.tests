@@ -705,6 +705,66 @@ test "a known failure waits through a rest, and then returns in its turn" {
   })
 }
 
+// What a newcomer sends, if anything.
+table Caller | text: Str {
+  silent     | ""
+  blank      | "\t \r\n\n"
+  unfinished | "look"
+  browser    | "GET / HTTP/1.1\r\n\r\n"
+  looker     | "look\n"
+  joiner     | "join ann\n"
+  refused    | "commit\n"
+  mistaken   | "build 9 a b\n"
+  stranger   | "EHLO there\n"
+  thief      | "join ann oops\n"
+  quitter    | "quit\n"
+}
+
+type Spell = call(Caller) | overlong_line | full_disk | restart
+type Beats = Int where 1 <= it <= 45
+type Spells = List<(Spell, Beats)> where it.size <= 6
+
+// Returns whether the line got a reply.
+fn call(text: Str) -> Bool {
+  lines = exchange("caller", text)
+  close("caller")
+  lines.size > 2  // Two are the welcome.
+}
+
+test "a watcher sees forty rows after each reply to anyone, and then one rest" (spells: Spells) {
+  with_beat("10s", () => {
+    var since = checkpoint(), elapsed = 1s, rows_left = 40
+    _ = send("watcher", "watch")
+    for (spell, beats) in spells {
+      match spell {
+        :call(caller) => if call(caller.text) { rows_left = 40 }
+        :overlong_line => if call("{"x".repeat(300)}\n") { rows_left = 40 }
+        :full_disk => set_disk_fault(:full, optional: true)
+        :restart => {
+          kill()
+          close("watcher")
+          start([])
+          (since, elapsed, rows_left) = (checkpoint(), 1s, 40)
+          _ = send("watcher", "watch")
+        }
+      }
+
+      elapsed += 10s * beats
+      wait_until(elapsed, since)
+      lines = listen("watcher")
+      set_disk_fault(:ok)
+
+      row_count = if spell is :full_disk { 0 } else { min(beats, rows_left) }
+      rows_left -= row_count
+      if row_count > 0 and rows_left == 0 {
+        expect rests_after(row_count, lines)
+      } else {
+        expect lines.count(is_own_row) == row_count and not lines.has(resting)
+      }
+    }
+  })
+}
+
 // ## News
 
 test "everyone else hears of finds and changes to the gates, in order" {
