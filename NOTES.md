@@ -12,6 +12,7 @@
 4. A challenge only earns points if it comes out wrong, and an already known failure earns nothing.
    No arrangement pays the same finder twice.
 5. A failure keeps returning until every row with its arrangement comes out in order, and no longer.
+   It waits through a rest, and then goes on in its turn.
 6. A gate wears only when it swaps, and nobody else can take mine out unless it's idle.
 7. Nobody else can play under my name, and the points that I've been told of are never lost.
 8. A build, a removal or a commit pays its builder, and nobody else, exactly the worth of the other
@@ -26,6 +27,8 @@
 14. `renew` never renews a gate that has more than 10 swaps left.
 15. I never hear of an earlier event after the reply to a build, removal, renewal, commit or challenge
     of mine that was made, and I never hear of an event twice.
+16. The fountain never releases more than 40 rows of its own without a command from someone or a
+    restart. Any command wakes it.
 
 ## Other rules
 - A new fountain starts with ten of the twelve gates that would sort every row. They have no builder.
@@ -56,7 +59,13 @@
 - A random row that comes out wrong isn't a known failure. Watchers see it, and may claim it.
 - Every row wears the gates, including a challenge that earns nothing. A gate finishes its last swap.
 - Any swap or renewal ends a gate's idleness, but only random rows count toward it.
-- The fountain rests while nobody is connected.
+- Any line that gets a reply starts the count of 40 rows again, even a visitor's, a refused one or one
+  that's too long. A blank line doesn't, and nor does connecting.
+- A row counts toward the 40 once it's saved, or may have been. So if a command arrives while a row is
+  being saved, that row is the first of the next 40.
+- Only those who are watching when the 40th row has risen hear of the rest, once, after that row's
+  news. A watcher who reads nothing through several rests may only hear of the last.
+- Resting changes no gate, failure or score. Rows go on from the next beat, and none is made up.
 - A name is 1 to 16 letters or digits, and case never matters. There's room for 100,000, and none is
   ever freed. A lost key can't be replaced, even if the reply that carried it never arrived.
 - A sign-up that may not have been saved still gives its key, but doesn't sign the connection in.

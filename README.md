@@ -70,6 +70,9 @@ The game is for people who mean well. If you run a server, know that:
   the plan can't be added to, tried or committed until that step is dropped or is possible again.
 - **Returns.** Every five seconds the fountain releases a row. Every other one is a known failure,
   if there are any, and the rest are random.
+- **Rests.** The fountain rests while nobody is connected. It also rests once it has released 40 rows
+  since anyone's last command, or since the server started, and then tells its watchers so. Any
+  command wakes it.
 - **Wear.** A gate is gone after 50 swaps. It's idle once 20 random rows have passed since its last
   swap or renewal, and then anyone may remove it.
 - **Renewing.** Any player may renew a worn gate, which gives it 50 swaps again. It becomes theirs,

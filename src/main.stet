@@ -9,6 +9,7 @@ import server/listener
 import server/saved_state
 import ./fountain { Fountain, database }
 import ./pump { Crowd, Headcount }
+import ./rests { Rests, RowCount }
 import ./talk
 
 // Session.run proves whose name a move is made under, so there must be no way round it.
@@ -40,7 +41,7 @@ fn serve(address: net.Address, beat: Beat) {
     port => Console.line("listening on {address.line_with_port(port)}"),
     connection => talk.handle_connection(edit connection),
     talk.send_goodbye,
-    background: () => pump.run(beat),
+    background: () => { _ = tasks.all(() => pump.run(beat), talk.follow_news) },
   )
   if not has_listened { tasks.quit(1) }
 }
@@ -49,7 +50,9 @@ fn main() {
   system.private_file_modes()
   options = cli.read<Options>("fountain")
   folder: Path = options.data?.path() else "data"
-  with saved_state.Store = database.open_in(folder, saved_state.Options {}), Crowd = Headcount() {
+  with saved_state.Store = database.open_in(folder, saved_state.Options {}),
+      Crowd = Headcount(),
+      Rests = RowCount() {
     database.upkeep().run(() => serve(options.listen, options.beat))
   }
 }

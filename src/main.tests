@@ -705,6 +705,55 @@ test "a known failure waits through a rest, and then returns in its turn" {
   })
 }
 
+test "a fountain that has had no command since it started rests too" {
+  with_beat("10s", () => {
+    connect("silent")
+    expect not listen_for("silent", 200).has(resting)
+    picture = send("silent", "look")
+    expect picture.count(" left") == 10 and total_swaps_left(picture) < 500
+  })
+}
+
+test "a command that comes while the fortieth row is being saved puts off the rest" {
+  with_beat("10s", () => {
+    since = checkpoint()
+    _ = send("watcher", "watch")
+    wait_until(395s, since)
+    expect listen("watcher").count(is_own_row) == 39
+
+    set_disk_fault(:slow(2s))
+    wait_until(401s, since)
+    expect exchange("watcher", "scores\n") == ["Nobody has joined yet."]
+    set_disk_fault(:ok)
+    expect rests_after(40, listen_for("watcher", 50))
+  })
+}
+
+test "a move that wakes the fountain is answered after the rest is announced" {
+  with_beat("10s", () => {
+    for name in ["ann", "bo"] { _ = send(name, "join {name}\nwatch") }
+    wait(405s)
+    _ = post("bo", "build 7 a b")
+    lines = exchange("ann", "build 8 a b\n")
+    expect lines.last_items(3) is [rest, news, reply]
+      and rest == resting
+      and news == "* bo built 7 A B."
+      and reply.starts_with("Built 8 A B.")
+    expect rests_after(40, listen_for("ann", 50))
+  })
+}
+
+test "a row whose save is in doubt counts toward the forty, and those that are refused don't" {
+  with_beat("10s", () => {
+    _ = send("watcher", "watch")
+    expect listen_for("watcher", 9).count(is_own_row) == 9
+    set_disk_fault(:error)  // The next sync fails, and then the store refuses every change.
+    expect listen_for("watcher", 50) == []
+    set_disk_fault(:ok)
+    expect rests_after(30, listen_for("watcher", 50))
+  })
+}
+
 // What a newcomer sends, if anything.
 table Caller | text: Str {
   silent     | ""

@@ -1,8 +1,10 @@
-// Releases the fountain's own rows, one at each beat. It rests while nobody is connected, so that
-// the gates don't wear away overnight.
+// Releases the fountain's own rows, one at each beat. It rests while nobody is connected or
+// everyone has gone quiet, so that the gates don't wear away overnight.
+import error
 import tasks
 import ./arrangements
-import ./fountain { save }
+import ./fountain { database, save }
+import ./rests { Rests }
 import ./tubes { Row }
 
 pub shared port Crowd = Headcount { arrive, leave, is_empty }
@@ -24,10 +26,23 @@ pub fn Headcount.leave(edit self) { @visitors -= 1 }
 pub fn Headcount.is_empty(self) -> Bool { @visitors == 0 }
 
 pub fn run(beat: Duration) {
+  // No row is released during a rest, and each one that's saved is counted before the next.
+  claim before save(_) { last Rests.is_resting returned false }
+  claim before save(_) {
+    after save(_) returned _ { Rests.count_row called }
+  }
+
   while tasks.sleep(beat) is :woke {
-    if Crowd.is_empty() { continue }
+    if Crowd.is_empty() or Rests.is_resting() { continue }
     fresh = random_row()
-    save(state => state.beat(fresh)) catch e { Log.line("can't save a beat: {e}") }
+    save(state => state.beat(fresh)) catch e {
+      Log.line("can't save a beat: {e}")
+
+      // A row that may have been saved has to count.
+      if e is error.Error(failure) and failure.had_no_effect() { continue }
+    }
+
+    Rests.count_row(database.state().news.count)
   }
 }
 

@@ -1,6 +1,7 @@
 // Handles one connection. A move gets its reply only once it's safely on disk.
 import error
 import net
+import tasks
 import server/auth_throttle
 import server/listener
 import server/rate { Rate }
@@ -15,6 +16,7 @@ import ./protocol { Command, PlanCommand }
 import ./pump { Crowd }
 import ./refusal { Refusal }
 import ./reports
+import ./rests { Rests }
 
 const max_line_size = 256
 const idle_timeout = 30m
@@ -36,6 +38,7 @@ pub const options: listener.Options = listener.Options {
 type Session {
   address_key: u64,
   events_seen: Int,
+  rests_seen: Int,
   earlier_news: Text = "",  // This goes out ahead of the reply that's being worked on.
   player: Name? = none,
   plan: Plan = Plan(),
@@ -60,6 +63,7 @@ pub fn handle_connection(edit connection: listener.Connection) {
   var session = Session {
     address_key: connection.source(),
     events_seen: database.state().news.count,
+    rests_seen: Rests.latest().number,
   }
 
   say(edit connection, "{welcome}\n")
@@ -67,6 +71,10 @@ pub fn handle_connection(edit connection: listener.Connection) {
     say(edit connection, session.take_news())
     line = session.read_line_or_news(edit connection) else continue
     if line.trim().is_empty() { continue }
+    Rests.wake()
+
+    // A rest that began just as this line arrived mustn't be announced after its reply.
+    session.earlier_news = session.take_news()
     reply = session.answer(line, connection.socket)
     say(edit connection, "{replace(edit session.earlier_news, "")}{reply}\n")
   }
@@ -81,6 +89,18 @@ fn say(edit connection: listener.Connection, text: Str) {
 fn Session.take_news(edit self) -> Text { @take_news_until(database.state().news.count) }
 
 fn Session.take_news_until(edit self, end: Int) -> Text {
+  rest = Rests.latest()
+  if rest.number > @rests_seen and rest.events_before <= end {
+    @rests_seen = rest.number
+    if @is_watching {
+      return "{@take_events(rest.events_before)}{bulletins.resting}{@take_events(end)}"
+    }
+  }
+
+  @take_events(end)
+}
+
+fn Session.take_events(edit self, end: Int) -> Text {
   seen = replace(edit @events_seen, end)
   audience = Audience { player: @player, is_watching: @is_watching }
   bulletins.between(database.state().news, seen, end, audience)
@@ -107,18 +127,31 @@ fn Session.make_move<T: Copy + Owned>(
 
 // Returns none if there's news before a whole line has arrived.
 fn Session.read_line_or_news(self, edit connection: listener.Connection) -> List<u8>? {
-  seen = @events_seen
-  news = database.watch(state => state.news.count > seen) catch e {
-    Log.line("can't follow the news: {e}")
-    fail listener.EndReason.aborted
-  }
-
   connection.idle_timeout = if @is_watching { forever } else { idle_timeout }
   connection.mark_idle()  // A shutdown doesn't wait for a connection that is between commands.
-  connection.read_line_or(max_line_size, news.key, () => news.is_due())
+  connection.read_line_or(max_line_size, bulletins.arrived, () => {
+    database.state().news.count > @events_seen or Rests.latest().number > @rests_seen
+  })
+}
+
+// Wakes the connections after each event. They can't wait on the store, which knows nothing of
+// rests.
+pub fn follow_news() {
+  while not tasks.is_canceled() {
+    seen = database.state().news.count
+    bulletins.arrived.wake_all()
+    news = database.watch(state => state.news.count > seen) catch e {
+      Log.line("can't follow the news: {e}")
+      _ = tasks.sleep(1s)
+      continue
+    }
+
+    _ = news.key.wait_until(forever, () => news.is_due())
+  }
 }
 
 pub fn send_goodbye(socket: net.Conn, reason: listener.EndReason) {
+  if reason is :too_long { Rests.wake() }  // That line gets a reply too.
   message = match reason {
     :full => "The fountain is too crowded."
     :idle => "You've been silent for a long time."

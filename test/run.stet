@@ -190,7 +190,9 @@ fn renew_the_full_fountain() {
 fn main() {
   challenges = all_challenges()
   first_server = start_server("10ms")
-  _bystander = connect("help")  // The fountain only runs while someone is connected.
+
+  // The fountain only runs while someone is connected, and commands keep coming.
+  _bystander = connect("help")
   while not visit("look").contains("sorts 1 of the 720") { _ = tasks.sleep(100ms) }
   var paid = release_together("early", challenges[..360])
   _ = exec.stop(first_server, :kill, 10s)
