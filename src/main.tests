@@ -729,6 +729,26 @@ test "a command that comes while the fortieth row is being saved puts off the re
   })
 }
 
+test "a command that races the fortieth row is followed by forty more before any rest" {
+  with_beat("1s", () => {
+    since = checkpoint()
+    _ = send("watcher", "watch")
+    connect("newcomer")
+    wait_until(39.5s, since)
+    _ = listen("watcher")
+    wait_until(40s + 1ms * each(-1..=1), since)
+    connections = ["watcher", "newcomer"]
+    early = simulate(only: [], () => tasks.map(connections, name => post(name, "watch")))
+
+    wait(50s)
+    for i, name in connections {
+      lines = early[i] + listen(name)
+      reply = lines.find_where(line => line.starts_with("You'll see")) else panic("no reply")
+      expect rests_after(40, lines[reply..])
+    }
+  })
+}
+
 test "a move that wakes the fountain is answered after the rest is announced" {
   with_beat("10s", () => {
     for name in ["ann", "bo"] { _ = send(name, "join {name}\nwatch") }

@@ -59,6 +59,11 @@ pub fn handle_connection(edit connection: listener.Connection) {
     after listener.Connection.send(_, _) returned _ { listener.Connection.flush returned _ }
   }
 
+  // Each line that's answered has woken the fountain since it was read.
+  claim before Session.answer(_, _, _) {
+    after Session.read_line_or_news(_, _) returned _ { Rests.wake called }
+  }
+
   _visit = Crowd.arrive()
   var session = Session {
     address_key: connection.source(),
