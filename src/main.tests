@@ -1328,14 +1328,32 @@ test "a commit uses a move for each of its steps, or none if too few are left" {
   })
 }
 
-test "a blocked commit uses its moves, as a refused build does" {
+const first_step_blocked =
+  "! Step 1 is blocked. One of those tubes already has a gate at that height."
+
+test "a commit of a blocked plan uses no moves" {
   with_server(() => {
     for name in ["ann", "bo"] { _ = join(name) }
-    _ = exchange("ann", two_steps.repeat(6))
-    _ = send("bo", "build 8 a b")
-    expect listen("ann") == ["* bo built 8 A B."]
-    blocked = "! Step 1 is blocked. One of those tubes already has a gate at that height."
-    expect exchange("ann", "commit\n".repeat(3)) == [blocked, blocked, too_fast]
+    _ = exchange("ann", two_steps.repeat(12))
+    _ = send("bo", "build 8 a c")
+    expect listen("ann") == ["* bo built 8 A C."]
+    expect exchange("ann", "commit\n".repeat(3)) == List.filled(3, Text(first_step_blocked))
+
+    _ = send("bo", "remove 8 a c")
+    expect send("ann", "commit").starts_with("Committed 24 steps.")
+  })
+}
+
+test "a builder with no moves left is still told that their plan is blocked" {
+  with_server(() => {
+    for name in ["ann", "bo"] { _ = join(name) }
+    expect send("ann", "{two_steps.repeat(12)}commit").contains("Committed 24 steps.")
+    plan("ann", ["build 7 a b", "build 7 c d"])
+    _ = send("bo", "build 7 a c")
+    expect send("ann", "commit") == first_step_blocked
+
+    _ = send("bo", "remove 7 a c")
+    expect send("ann", "commit") == too_fast
   })
 }
 
