@@ -222,6 +222,20 @@ fn Session.run(edit self, command: Command, socket: net.Conn) -> Text {
   // Planning changes no gate, failure, score or news.
   claim if command is :plan(_) { saved_state.Database.change never called }
 
+  // A commit only draws on the pace if the saved gates allow its whole plan.
+  claim before rate.spend(_, _, _) {
+    if command is :commit {
+      old @player is some(builder)
+        and last saved_state.Database<Fountain>.state returned state
+        and plans.can_make_all(old @plan.steps, state.gates.all, builder)
+    }
+  }
+
+  // A player whose plan doesn't get that far is told that it's blocked.
+  claim if command is :commit and old @player is not none and not (old @plan).steps.is_empty() {
+    rate.spend called or fails Blocked
+  }
+
   claim match command {
     :sign_up(name) if succeeds => @player == name and Session.sign_up returned _
     :sign_in(name, _) if succeeds => @player == name and Session.sign_in returned _
