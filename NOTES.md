@@ -29,6 +29,7 @@
     of mine that was made, and I never hear of an event twice.
 16. The fountain never releases more than 40 rows of its own without a command from someone or a
     restart. Any command wakes it.
+17. A commit of a plan that was already blocked costs me nothing.
 
 ## Other rules
 - A new fountain starts with ten of the twelve gates that would sort every row. They have no builder.
@@ -72,8 +73,11 @@
 - A player may challenge 5 times at once and then every 5 seconds, and build, remove or renew 24
   times at once and then every 2 seconds. An address may sign up 100 names at once and then one a
   minute. A move that's refused for another reason still counts, and a restart resets the counts.
-- A trial or a commit of a blocked plan counts toward the pace in full, as a refused build does, and
-  is refused as too fast if it's that too. With an empty plan it's refused as empty, and is free.
+- A trial of a blocked plan counts toward the pace, as a refused build does, and is refused as too
+  fast if it's that too. With an empty plan, a trial or a commit is refused as empty, and is free.
+- A commit of a plan that's already blocked is refused as blocked, however few moves I have left. One
+  that only becomes blocked while it's being made still counts in full. That includes one that's
+  blocked by a move or a row that was still being saved when I committed.
 - Every `plan` command needs a name, and so does `commit`. A badly written one is refused for that
   first.
 - A new step is refused first for a blocked plan, then for a full one, and then for its own reason.

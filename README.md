@@ -68,6 +68,7 @@ The game is for people who mean well. If you run a server, know that:
   A trial counts as a challenge toward your pace, and a commit as a build or removal for each step.
 - **Blocked steps.** A plan reserves nothing. If a drop, a move or a row makes a step impossible,
   the plan can't be added to, tried or committed until that step is dropped or is possible again.
+  A commit of a plan that's already blocked doesn't count toward your pace.
 - **Returns.** Every five seconds the fountain releases a row. Every other one is a known failure,
   if there are any, and the rest are random.
 - **Rests.** The fountain rests while nobody is connected. It also rests once it has released 40 rows

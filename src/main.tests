@@ -1357,6 +1357,18 @@ test "a builder with no moves left is still told that their plan is blocked" {
   })
 }
 
+test "a plan that only becomes blocked while its commit is being made counts in full" {
+  with_server(() => {
+    for name in ["ann", "bo"] { _ = join(name) }
+    _ = exchange("ann", two_steps.repeat(12))
+    set_disk_fault(:slow(200ms))
+    _ = post("bo", "build 8 a c")
+    wait(10ms)
+    expect send("ann", "commit") == first_step_blocked
+    expect send("ann", "build 7 a b") == too_fast
+  })
+}
+
 test "no challenge gets in while a gate is renewed" {
   with_server(() => {
     for name in ["ann", "bo"] { _ = join(name) }

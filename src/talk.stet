@@ -334,6 +334,9 @@ fn Session.commit(edit self) -> Text {
   builder = @player else fail Refusal.not_joined
   plan = @plan
   if plan.steps.is_empty() { fail Refusal.empty_plan }
+
+  // A plan that's already blocked costs nothing. The move tries it again, as the gates may change.
+  _ = plan.applied_to(database.state().gates, builder)
   pace.keep_to(pace.rebuilding, builder, moves: plan.steps.size)
   progress = @make_move(state => state.commit(builder, plan))
   @plan = Plan()
