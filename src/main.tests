@@ -1548,6 +1548,24 @@ test "renewing another player's working gate is no way to take it out" {
   })
 }
 
+const usual_renewal = "Renewed 4 E F. It has 50 swaps left (it had 10)."
+const still_anns = "It's still ann's, since it wasn't idle."
+
+test "a renewal says so when the gate stays another player's" {
+  with_server(() => {
+    for name in ["ann", "bo"] { _ = join(name) }
+    wear("first", 40)
+    expect send("ann", "renew 4 e f") == usual_renewal
+
+    wear("second", 40)
+    expect send("bo", "renew 4 e f") == "{usual_renewal}\n{still_anns}"
+    expect listen("ann").last() == "* bo renewed 4 E F."
+
+    wear("third", 40)
+    expect send("ann", "renew 4 e f") == usual_renewal
+  })
+}
+
 test "when two players renew a gate at once, only one does, and it's theirs" {
   with_server(() => {
     for name in ["ann", "bo"] { _ = join(name) }
