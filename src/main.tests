@@ -1566,6 +1566,25 @@ test "a renewal says so when the gate stays another player's" {
   })
 }
 
+test "whoever held a gate, its renewer is told that it isn't theirs just when they can't remove it" {
+  with_beat("1m", () => {
+    for name in ["ann", "bo"] { _ = join(name) }
+    holder = each("", "ann", "bo")
+    if holder != "" {
+      wear("first", 40)
+      _ = send(holder, "renew 4 e f")
+    }
+
+    wear("second", 40)
+    _ = send("ann", "build 3 e f")  // Now 4 E F never swaps, and it's idle after twenty rows.
+    wait(1m * each(0, 19, 20))
+
+    reply = send("bo", "renew 4 e f")
+    is_bos = send("bo", "remove 4 e f").starts_with("Removed")
+    expect reply == if is_bos { usual_renewal } else { "{usual_renewal}\n{still_anns}" }
+  })
+}
+
 test "when two players renew a gate at once, only one does, and it's theirs" {
   with_server(() => {
     for name in ["ann", "bo"] { _ = join(name) }
