@@ -1,9 +1,7 @@
 # Notes
 
 ## Open questions
-- Should renewing another player's gate make it mine even if it isn't idle? The ticket for `renew`
-  says that any renewed gate is mine. But I could then remove it, which rule 6 forbids. So for now
-  such a gate is renewed, and stays its builder's. Handing it over would need a change to rule 6.
+None.
 
 ## Rules that must always hold
 1. Every row leaves with exactly the numbers it started with.
@@ -40,7 +38,7 @@
   finder whom it hasn't yet paid for finding it.
 - Only its builder may remove a gate, unless it's idle.
 - A gate that I renew becomes mine if it has no builder or is idle. Otherwise it keeps its builder,
-  and the reply and the news are the same.
+  and if that's another player, a second line of the reply says whose it is. The news doesn't say.
 - A renewal is refused first as badly written, then for a visitor, then as too fast, and then for
   having no gate or too many swaps left.
 - One person may have several names, and the pace is kept for each name.

@@ -77,8 +77,8 @@ The game is for people who mean well. If you run a server, know that:
 - **Wear.** A gate is gone after 50 swaps. It's idle once 20 random rows have passed since its last
   swap or renewal, and then anyone may remove it.
 - **Renewing.** Any player may renew a worn gate, which gives it 50 swaps again. It becomes theirs,
-  except that another player's gate only changes hands if it's idle. A renewal earns nothing, counts
-  as a build toward your pace, and can't be a step of a plan.
+  except that another player's gate only changes hands if it's idle, and the reply says when it
+  hasn't. A renewal earns nothing, counts as a build toward your pace, and can't be a step of a plan.
 
 A line that begins with `*` is news, and one that begins with `!` is a refusal. When a build, removal,
 renewal, commit or challenge of yours is made, news of everything before it comes ahead of its reply,

@@ -6,7 +6,7 @@ import server/rules
 import server/saved_state
 import server/store
 import ./arrangements { Arrangement, Points }
-import ./gates { Gates, Source, SwapsLeft }
+import ./gates { Gates, Renewal, Source }
 import ./news { News }
 import ./plans { Blocked, Plan }
 import ./players { KeyHash, Name, Player }
@@ -239,8 +239,8 @@ pub fn Fountain.remove(edit self, builder: Name, link: Link) -> Progress {
   progress
 }
 
-// Returns the swaps that the gate had left. It stays in place, so there's nothing to fix or pay.
-pub fn Fountain.renew(edit self, player: Name, link: Link) -> SwapsLeft {
+// The gate stays in place, so there's nothing to fix or pay.
+pub fn Fountain.renew(edit self, player: Name, link: Link) -> Renewal {
   // Any gate with ten swaps left or fewer can be renewed, and no other can.
   claim succeeds == ((old @gates).at(link) is some(gate) and gate.swaps_left <= 10)
   claim if fails { identical(self, old self) }
@@ -248,13 +248,19 @@ pub fn Fountain.renew(edit self, player: Name, link: Link) -> SwapsLeft {
   // It's then as if the player had just built it, except that a builder keeps one that wasn't idle.
   claim if succeeds {
     (old @gates).at(link) is some(was)
-      and result == was.swaps_left
+      and result.swaps_before == was.swaps_left
       and @gates.at(link) == gates.Gate {
         link,
         builder: if was.builder is none or was.is_idle() { player } else { was.builder },
         swaps_left: 50,
         rows_since_swap: 0,
       }
+  }
+
+  // The result names the gate's builder exactly when that isn't the player.
+  claim if succeeds {
+    @gates.at(link) is some(now)
+      and result.kept_by == if now.builder == player { none } else { now.builder }
   }
 
   // Nobody can use it to get hold of a builder's working gate, or to leave that open to removal.
@@ -272,9 +278,9 @@ pub fn Fountain.renew(edit self, player: Name, link: Link) -> SwapsLeft {
 
   claim identical(self, Fountain { ..old self, gates: @gates, news: @news })
 
-  swaps_before = @gates.renew(link, player)
+  renewal = @gates.renew(link, player)
   @news.tell(:renewed(player, link))
-  swaps_before
+  renewal
 }
 
 // Whether the builder, and nobody else, has been paid the worth of each failure that was known

@@ -108,8 +108,13 @@ pub fn Gates.remove(edit self, link: Link, player: Name) {
   _ = @all.remove(index)
 }
 
-// Makes a worn gate as good as new, and returns the swaps that it had left.
-pub fn Gates.renew(edit self, link: Link, player: Name) -> SwapsLeft {
+pub data Renewal {
+  swaps_before: SwapsLeft,
+  kept_by: Name?,  // The gate's builder, unless that's now the player who renewed it.
+}
+
+// Makes a worn gate as good as new.
+pub fn Gates.renew(edit self, link: Link, player: Name) -> Renewal {
   index = @all.find_where(gate => gate.link == link) else fail Refusal.no_such_gate
   worn = @all[index]
   if worn.swaps_left > max_swaps_to_renew { fail Refusal.not_worn }
@@ -117,7 +122,7 @@ pub fn Gates.renew(edit self, link: Link, player: Name) -> SwapsLeft {
   // A builder keeps a gate that isn't idle, or anyone could renew it and then remove it.
   builder = if worn.is_idle() { player } else { worn.builder else player }
   @all[index] = Gate { link, builder }
-  worn.swaps_left
+  Renewal { swaps_before: worn.swaps_left, kept_by: if builder == player { none } else { builder } }
 }
 
 // Whether `now` is what's left of the gate `was` after one row. It's none if it has worn out.

@@ -68,7 +68,7 @@ test "a gate can be renewed once it has ten swaps left or fewer, and no other is
   expect gates.renew(each(link(1, 0, 2), link(3, 0, 1)), "ann") fails :no_such_gate
 
   if swaps_left <= 10 {
-    expect gates.renew(worn.link, "ann") == swaps_left
+    expect gates.renew(worn.link, "ann") == Renewal { swaps_before: swaps_left, kept_by: none }
     expect gates.all
       == [Gate { link: worn.link, builder: "ann", swaps_left: 50, rows_since_swap: 0 }, other]
   } else {
@@ -81,6 +81,7 @@ test "renewing someone else's gate only takes it over if it's idle" {
   (rows_since_swap, owner) = each((0, "ann"), (19, "ann"), (20, "bo"))
   place = link(1, 0, 1)
   var gates = Gates { all: [Gate { link: place, builder: "ann", swaps_left: 10, rows_since_swap }] }
-  expect gates.renew(place, "bo") == 10
+  kept_by: Name? = if owner == "ann" { "ann" } else { none }
+  expect gates.renew(place, "bo") == Renewal { swaps_before: 10, kept_by }
   expect gates.all == [Gate { link: place, builder: owner, swaps_left: 50, rows_since_swap: 0 }]
 }

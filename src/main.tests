@@ -1429,6 +1429,8 @@ test "a commit that can't be saved keeps its plan, and works once there's room" 
 
 const not_worn = "! A gate can only be renewed once it has 10 swaps left or fewer."
 const no_such_gate = "! There's no such gate. Try: look"
+const usual_renewal = "Renewed 4 E F. It has 50 swaps left (it had 10)."
+const still_anns = "It's still ann's, since it wasn't idle."
 
 // Has a team of new players release a row that comes out in order, within their pace. The usual
 // row swaps only at 4 E F.
@@ -1538,7 +1540,8 @@ test "renewing another player's working gate is no way to take it out" {
     for name in ["ann", "bo"] { _ = join(name) }
     _ = send("ann", "build 8 e f")
     wear("team", 40, "1 6 2 3 4 5")
-    expect send("bo", "renew 8 e f") == "Renewed 8 E F. It has 50 swaps left (it had 10)."
+    expect send("bo", "renew 8 e f")
+      == "Renewed 8 E F. It has 50 swaps left (it had 10).\n{still_anns}"
     expect listen("ann").last() == "* bo renewed 8 E F."
     expect send("bo", "look").contains("8 E F  50 swaps left  by ann\n")
 
@@ -1547,9 +1550,6 @@ test "renewing another player's working gate is no way to take it out" {
     expect send("ann", "remove 8 e f").starts_with("Removed 8 E F.")
   })
 }
-
-const usual_renewal = "Renewed 4 E F. It has 50 swaps left (it had 10)."
-const still_anns = "It's still ann's, since it wasn't idle."
 
 test "a renewal says so when the gate stays another player's" {
   with_server(() => {

@@ -249,7 +249,10 @@ fn renew_gate(edit state: Fountain, edit model: Model, who: Who, from_most_worn:
   link = model.gates[index].link
   seen = state.news.count
   if model.renew(who.name, index) is some(swaps_before) {
-    expect state.renew(who.name, link) == swaps_before
+    renewal = state.renew(who.name, link)
+    expect renewal.swaps_before == swaps_before
+    holder = model.gates[index].builder else panic("a renewed gate is someone's")
+    expect "{renewal.kept_by else ""}" == if holder == who.name { "" } else { holder }
     expect state.news.since(seen) == [:renewed(who.name, link)]
   } else {
     expect state.renew(who.name, link) fails :not_worn

@@ -1,7 +1,7 @@
 // Puts what has happened into words.
 import ./arrangements { Arrangement, Points }
 import ./fountain { Fixes, Fountain, Judgment, Progress }
-import ./gates { SwapsLeft, swaps_per_gate }
+import ./gates { Renewal, swaps_per_gate }
 import ./pictures { gate_name }
 import ./plans { Blocked, Plan, Step }
 import ./players { Name }
@@ -30,8 +30,11 @@ pub fn rebuilt(verb: Str, link: Link, progress: Progress) -> Text {
   "{verb} {gate_name(link)}. {outcome(progress)}"
 }
 
-pub fn renewed(link: Link, swaps_before: SwapsLeft) -> Text {
-  "Renewed {gate_name(link)}. It has {swaps_per_gate} swaps left (it had {swaps_before})."
+pub fn renewed(link: Link, renewal: Renewal) -> Text {
+  swaps = "It has {swaps_per_gate} swaps left (it had {renewal.swaps_before})."
+  text = "Renewed {gate_name(link)}. {swaps}"
+  builder = renewal.kept_by else return text
+  "{text}\nIt's still {builder}'s, since it wasn't idle."
 }
 
 pub fn committed(step_count: Size, progress: Progress) -> Text {

@@ -8,7 +8,7 @@ import server/rate { Rate }
 import server/saved_state
 import ./bulletins { Audience }
 import ./fountain { Fountain, Judgment, Progress, database, save }
-import ./gates { SwapsLeft }
+import ./gates { Renewal }
 import ./pace
 import ./plans { Blocked, Plan }
 import ./players { Name }
@@ -257,7 +257,7 @@ fn Session.run(edit self, command: Command, socket: net.Conn) -> Text {
 
   // Nor are they told of a renewal before then.
   claim before reports.renewed(_, told) {
-    last Session.make_move<SwapsLeft> returned saved and saved == told
+    last Session.make_move<Renewal> returned saved and saved == told
   }
 
   @has_sent_command = true
