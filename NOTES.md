@@ -93,5 +93,6 @@ None.
   refusal or a welcome, may overtake news that came in while it was being worked on.
 - There's room for one connection for each 600 KB of the server's memory, if it has the file
   descriptors. A newcomer beyond that is told that the fountain is too crowded.
-- A connection is closed for a wrong key, a line of over 256 bytes, a line left unfinished for five
-  minutes, an unknown word before its first command, or half an hour of silence unless it's watching.
+- A connection is closed for a wrong key, a line of over 256 bytes, five minutes with no more of an
+  unfinished line, an unknown word before its first command, or half an hour of silence unless it's
+  watching.

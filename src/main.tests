@@ -79,6 +79,21 @@ test "a line that's too long ends the connection" {
   })
 }
 
+test "an unfinished line only ends its connection after five minutes with no more of it" {
+  with_beat("10s", () => {
+    _ = send("ann", "watch")
+    for piece in ["sc", "or", "es"] {
+      _ = exchange("ann", piece)
+      wait(290s)
+    }
+
+    expect send("ann", "") == "Nobody has joined yet."
+    _ = exchange("ann", "sc")
+    wait(301s)
+    expect write_bytes("ann", "", 1s).is_closed()
+  })
+}
+
 test "only the right key gets a name back, even after a power failure" {
   with_server(() => {
     ann_returns = join("ann")
