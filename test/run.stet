@@ -2,6 +2,7 @@
 // failures are found in front of a crowd, with a kill partway, a flood of clients asks for them,
 // and one builder fixes them all, and then all again for nothing. Another then fixes them all with
 // one commit of the longest plan, and a third tries to renew every gate of that full fountain.
+// Builders also race for one place, and at last the fountain rests in front of the crowd.
 // It's run in an empty folder, with the program's path in PROGRAM and a free port in PORT.
 import exec
 import net
@@ -11,6 +12,7 @@ import tasks
 const watcher_count = 500
 const flooder_count = 400
 const challenges_each = 5
+const resting = "* The fountain is resting. Send any command to wake it."
 
 const perfect_gates = [
   "1 a f", "1 b d", "1 c e", "2 b c", "2 d e", "3 a d", "3 c f", "4 a b", "4 c d", "4 e f", "5 b c",
@@ -187,6 +189,50 @@ fn renew_the_full_fountain() {
   stop_cleanly(server)
 }
 
+// Every watcher hears of the rest once, after the same forty rows.
+fn rest_before_a_crowd() {
+  server = start_server("25ms")
+  watchers = gather_watchers()
+  waker = connect("watch")
+  _ = read_until(waker, resting)
+  waker.add("join waker\n".bytes)
+  _ = read_until(waker, resting)
+  _ = tasks.sleep(200ms)
+  _ = visit("join closer")
+
+  for watcher in watchers {
+    heard = read_until(watcher, "* closer joined.").cut_text("* closer joined.").0
+    lines = (heard.cut_text("* waker joined.\n").1 else panic("no waker in {heard}")).lines()
+    rows = lines.count(line => line.starts_with("* A row rises") or line.ends_with(" returns:"))
+    rest = lines.find(resting)
+    if rows != 40 or rest != lines.size - 1 {
+      panic("expected 40 rows and a rest, but got {lines}")
+    }
+  }
+
+  stop_cleanly(server)
+}
+
+// One player removes a gate just as another builds in its place. If the build is made, its builder
+// has heard of the removal first. Each try has new names, to stay within the pace.
+fn race_for_a_place() {
+  server = start_server("1h")
+  for i in 0..40 {
+    bo = connect("join bo{i}\nbuild 8 a b")
+    _ = read_until(bo, "Built 8 A B.")
+    ann = connect("join ann{i}")
+    _ = read_until(ann, "keep this line")
+
+    bo.add("remove 8 a b\nquit\n".bytes)
+    ann.add("build 8 a b\nremove 8 a b\nquit\n".bytes)
+    _ = read_until(bo, "Goodbye.")
+    (before, after) = read_until(ann, "Goodbye.").cut_text("Built 8 A B.")
+    if after is not none { must_contain(before, "* bo{i} removed 8 A B.") }
+  }
+
+  stop_cleanly(server)
+}
+
 fn main() {
   challenges = all_challenges()
   first_server = start_server("10ms")
@@ -216,6 +262,8 @@ fn main() {
 
   sign_in = mended.cut_text("keep this line: ").1 else panic("no key in {mended}")
   mend_again(sign_in.cut('\n').0, challenges)
+  race_for_a_place()
   mend_by_plan(sign_in.cut('\n').0, challenges)
   renew_the_full_fountain()
+  rest_before_a_crowd()
 }
