@@ -23,8 +23,8 @@ None.
 12. If nothing has changed since the forecast, a commit sorts, fixes and pays exactly what it said.
 13. A renewal never changes how any row rises, and changes no other gate, no failure and no score.
 14. `renew` never renews a gate that has more than 10 swaps left.
-15. I never hear of an earlier event after the reply to a build, removal, renewal, commit or challenge
-    of mine that was made, and I never hear of an event twice.
+15. I never hear of an earlier event after the reply to a build, removal, renewal, commit or
+    challenge of mine that was made, and I never hear of an event twice.
 16. The fountain never releases more than 40 rows of its own without a command from someone or a
     restart. Any command wakes it.
 17. A commit of a plan that was already blocked costs me nothing.
@@ -58,10 +58,10 @@ None.
 - A random row that comes out wrong isn't a known failure. Watchers see it, and may claim it.
 - Every row wears the gates, including a challenge that earns nothing. A gate finishes its last swap.
 - Any swap or renewal ends a gate's idleness, but only random rows count toward it.
-- Any line that gets a reply starts the count of 40 rows again, even a visitor's, a refused one or one
-  that's too long. A blank line doesn't, and nor does connecting.
-- A row counts toward the 40 once it's saved, or may have been. So if a command arrives while a row is
-  being saved, that row is the first of the next 40.
+- Any line that gets a reply starts the count of 40 rows again, even a visitor's, a refused one or
+  one that's too long. A blank line doesn't, and nor does connecting.
+- A row counts toward the 40 once it's saved, or may have been. So if a command arrives while a row
+  is being saved, that row is the first of the next 40.
 - Only those who are watching when the 40th row has risen hear of the rest, once, after that row's
   news. A watcher who reads nothing through several rests may only hear of the last.
 - Resting changes no gate, failure or score. Rows go on from the next beat, and none is made up.
@@ -70,7 +70,8 @@ None.
 - A sign-up that may not have been saved still gives its key, but doesn't sign the connection in.
 - A player may challenge 5 times at once and then every 5 seconds, and build, remove or renew 24
   times at once and then every 2 seconds. An address may sign up 100 names at once and then one a
-  minute. A move that's refused for another reason still counts, and a restart resets the counts.
+  minute. A move that's refused for another reason still counts, except for the commits below, and a
+  restart resets the counts.
 - A trial of a blocked plan counts toward the pace, as a refused build does, and is refused as too
   fast if it's that too. With an empty plan, a trial or a commit is refused as empty, and is free.
 - A commit of a plan that's already blocked is refused as blocked, however few moves I have left. One

@@ -80,15 +80,16 @@ The game is for people who mean well. If you run a server, know that:
   except that another player's gate only changes hands if it's idle, and the reply says when it
   hasn't. A renewal earns nothing, counts as a build toward your pace, and can't be a step of a plan.
 
-A line that begins with `*` is news, and one that begins with `!` is a refusal. When a build, removal,
-renewal, commit or challenge of yours is made, news of everything before it comes ahead of its reply,
-and the rest follows. NOTES.md has the smaller rules.
+A line that begins with `*` is news, and one that begins with `!` is a refusal. When a build,
+removal, renewal, commit or challenge of yours is made, news of everything before it comes ahead of
+its reply, and the rest follows. NOTES.md has the smaller rules.
 
 ## What's proved
 These rules are proved of the moves themselves. The steps around a move are only tested:
 - reading your command, and passing it on unless you have no name or are too fast
 - saving the move, so that it survives a crash whole or not at all. It's only proved that you aren't
   told a move's result until the store, which keeps the saved game, has confirmed a change.
+- sending you its news and its reply in order
 - choosing which refusal to give, and putting the result into words and pictures.
 
 The proofs take the store on trust, and don't rule out a panic or a hang.
@@ -105,7 +106,8 @@ The proofs take the store on trust, and don't rule out a panic or a hang.
 - A gate can be removed exactly when it's the player's own or idle, and no other is touched.
 - `renew` works on a gate exactly when it has 10 swaps left or fewer. It then has 50, and its count
   toward idleness starts again. It becomes the renewer's if it had no builder or was idle, and
-  otherwise keeps its builder.
+  otherwise keeps its builder. The renewal's result names that builder exactly when it's someone
+  else.
 - A renewal never changes how any row rises, and changes no other gate, no failure and no score.
 
 **Points**
@@ -130,12 +132,19 @@ The proofs take the store on trust, and don't rule out a panic or a hang.
   the order of their numbers, and none returns twice while another waits, whatever is found or fixed
   meanwhile. That the rows keep coming is only tested.
 
+**Rests**
+- Each command is noted as waking the fountain before it runs. The fountain only releases a row if
+  its count says that it isn't resting, and each row that's saved is counted. That the count starts
+  again, that it stops at 40 and that watchers are told are only tested.
+
 **Plans**
 - A step is added exactly when the plan has fewer than 24, and it and every earlier step would be
   allowed in their turn. That your plan keeps your steps from one command to the next, and when it's
   emptied, are only tested.
 - A commit leaves the gates as if its steps had been made one by one. If any of them would be
   refused, it changes nothing. It can't touch someone else's gate unless that's idle.
+- A commit only draws on your pace if the saved gates allow its whole plan. If they don't, it's
+  refused as blocked.
 - A commit is one change to the saved game, so no row meets half of it.
 - A commit fixes exactly the known failures that its final gates sort.
 - No `plan` command changes any gate, failure, score or news.
@@ -159,10 +168,14 @@ a payment stays on record, and the points earned add up to those that go on reco
 Whole games are compared with a plain model, which covers the amounts paid, wear, idleness,
 renewals, their news, and which row each beat releases. The real server is run on a simulated
 network and disk, for parsing, signing in, pictures, trials, drops, returns, news, pace, races, and
-points, commits and renewals that survive a crash. A script has the built server pay for all 719
-failures in front of 500 watchers, and keep serving a player while 400 clients try to fill its
-memory. It then has one builder fix all 719, and after a kill fix them again for nothing. Another
-fixes them all with one commit of 24 steps, and a third renews the worn ones among those gates.
+points, commits and renewals that survive a crash. In drawn races, what each player reads is compared
+with what a bystander does, and rests are counted through drawn commands, restarts and full disks.
+
+A script has the built server pay for all 719 failures in front of 500 watchers, and keep serving a
+player while 400 clients try to fill its memory. It then has one builder fix all 719, and after a
+kill fix them again for nothing. Another fixes them all with one commit of 24 steps, and a third
+renews the worn ones among those gates. It also races a build against a removal, and has the
+fountain rest in front of 500 watchers.
 
 The limit on wrong keys is tested apart from the server, since it spares local addresses and every
 test's client has one.
