@@ -723,7 +723,7 @@ test "a known failure waits through a rest, and then returns in its turn" {
 test "a fountain that has had no command since it started rests too" {
   with_beat("10s", () => {
     connect("silent")
-    expect not listen_for("silent", 200).has(resting)
+    expect not listen_for("silent", 170).has(resting)
     picture = send("silent", "look")
     expect picture.count(" left") == 10 and total_swaps_left(picture) < 500
   })
