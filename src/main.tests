@@ -79,6 +79,14 @@ test "a line that's too long ends the connection" {
   })
 }
 
+test "a line may have 256 bytes, and a name 16 letters and digits" {
+  with_server(() => {
+    connect("visitor")
+    expect send("visitor", "scores".pad_end(256)) == "Nobody has joined yet."
+    expect send("visitor", "join ABCDEFGHIJKLMNO1").starts_with("Welcome, abcdefghijklmno1.")
+  })
+}
+
 test "an unfinished line only ends its connection after five minutes with no more of it" {
   with_beat("10s", () => {
     _ = send("ann", "watch")
@@ -297,6 +305,13 @@ test "a gate that one player builds is there for everyone, but a visitor can onl
   })
 }
 
+test "a gate's last swap is drawn in the singular, and in line with the others" {
+  with_server(() => {
+    wear("team", 49)
+    expect send("team", "look").contains("4 E F    1 swap left\n")
+  })
+}
+
 test "when several builders want the same tube at once, only one gets it" {
   with_server(() => {
     for name in ["b", "c", "d"] { _ = join(name) }
@@ -376,6 +391,18 @@ test "a gate that fixes other players' failures earns their worth, and the rest 
     expect challenge("ann", "1 6 2 3 4 5") == "The gates held. No points."
     expect challenge("ann", "1 2 4 5 6 3").starts_with("That's failure 124563")
     expect send("bo", "scores") == "     6  ann\n     6  bo\nYou have 6 points."
+  })
+}
+
+test "a failure of a better fountain pays more, to its finder and to its fixer" {
+  with_server(() => {
+    for name in ["ann", "bo"] { _ = join(name) }
+    for gate in ["1 b d", "6 c d"] { _ = send("ann", "build {gate}") }
+    expect challenge("bo", "1 3 4 5 6 2") == "You found failure 134562, and earn 5 points!"
+    expect send("ann", "build 7 b c") == """
+      Built 7 B C. The fountain sorts 720 of the 720 arrangements (it was 672).
+      You fixed 1 failure, and earn 5 points.
+      """
   })
 }
 
@@ -869,6 +896,58 @@ test "everyone else hears of finds and changes to the gates, in order" {
   })
 }
 
+const find_fix_and_find_again =
+  "challenge 1 6 2 3 4 5\nbuild 1 b d\nremove 1 b d\nchallenge 1 6 2 3 4 5"
+
+test "a visitor hears of a fix and a find that earn nothing" {
+  with_server(() => {
+    _ = join("ann")
+    connect("visitor")
+    _ = send("ann", find_fix_and_find_again)
+    expect listen("visitor") == [
+      "* ann found failure 162345 for 2 points.",
+      "* ann built 1 B D, and fixed 1 failure for 0 points.",
+      "* ann removed 1 B D.",
+      "* ann found failure 162345 again.",
+    ]
+    expect exchange("visitor", "scores\n") == ["     2  ann"]
+  })
+}
+
+test "a player gets no news of their own moves, even where they're watching" {
+  with_server(() => {
+    ann_returns = join("ann")
+    connect("second")
+    expect send("second", ann_returns) == "Welcome back, ann."
+    _ = send("second", "watch")
+    expect send("ann", find_fix_and_find_again).contains("Failure 162345 is back")
+    expect listen("second") == []
+  })
+}
+
+test "only a watcher hears of a challenge with a known failure" {
+  with_server(() => {
+    for name in ["ann", "bo"] { _ = join(name) }
+    _ = challenge("ann", "1 6 2 3 4 5")
+    for name in ["visitor", "watcher"] { connect(name) }
+    _ = send("watcher", "watch")
+    _ = challenge("bo", "0 9 0 0 0 0")
+    expect listen("watcher") == ["* bo releases 0 9 0 0 0 0 -> 0 0 0 0 9 0  OUT OF ORDER"]
+    expect listen("visitor") == []
+  })
+}
+
+test "a watcher who joins is still watching" {
+  with_server(() => {
+    _ = join("bo")
+    connect("cy")
+    for command in ["watch", "join cy"] { _ = send("cy", command) }
+    _ = challenge("bo", "7 7 7 7 7 7")
+    expect listen("cy") == ["* bo releases 7 7 7 7 7 7 -> 7 7 7 7 7 7  in order"]
+    expect send("cy", "unwatch") == "You'll only hear of finds and of changes to the gates."
+  })
+}
+
 test "a watcher sees every row, with each failure replayed when it's found and when it returns" {
   with_beat("1m", () => {
     _ = join("ann")
@@ -1320,6 +1399,23 @@ test "a commit with a blocked step makes none of them, until that step is droppe
     expect send("ann", "plan drop 2") == "Dropped step 2."
     expect send("ann", "commit")
       == "Committed 1 step. The fountain sorts 576 of the 720 arrangements (it was 492)."
+  })
+}
+
+test "a planned removal takes whichever gate is in its place at the commit, if it may" {
+  with_server(() => {
+    for name in ["ann", "bo"] { _ = join(name) }
+    for command in ["build 8 a b", "plan remove 8 a b", "remove 8 a b"] { _ = send("ann", command) }
+    _ = send("bo", "build 8 a b")
+    expect send("ann", "commit")
+      == "! Step 1 is blocked. Only its builder can remove that gate, unless it goes idle."
+
+    _ = send("bo", "remove 8 a b")
+    expect send("ann", "commit") == "! Step 1 is blocked. There's no such gate. Try: look"
+
+    _ = send("ann", "build 8 a b")
+    expect send("ann", "commit")
+      == "Committed 1 step. The fountain sorts 468 of the 720 arrangements (it was 468)."
   })
 }
 
