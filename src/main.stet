@@ -7,6 +7,7 @@ import system
 import tasks
 import server/listener
 import server/saved_state
+import ./feed
 import ./fountain { Fountain, database }
 import ./pump { Crowd, Headcount }
 import ./rests { Rests, RowCount }
@@ -20,7 +21,7 @@ claim never uses Fountain.commit except [talk.Session.run]
 claim never uses Fountain.challenge except [talk.Session.run]
 
 // A move that was saved in any other way would have its reply overtake earlier news.
-claim never uses fountain.save except [talk.Session.make_move, talk.Session.sign_up, pump.run]
+claim never uses fountain.save except [talk.make_move, talk.Session.sign_up, pump.run]
 
 // A beat's row counts toward idleness, so no player may choose it or hurry it.
 claim never uses Fountain.beat except [pump.run]
@@ -41,7 +42,7 @@ fn serve(address: net.Address, beat: Beat) {
     port => Console.line("listening on {address.line_with_port(port)}"),
     connection => talk.handle_connection(edit connection),
     talk.send_goodbye,
-    background: () => { _ = tasks.all(() => pump.run(beat), talk.follow_news) },
+    background: () => { _ = tasks.all(() => pump.run(beat), feed.follow_news) },
   )
   if not has_listened { tasks.quit(1) }
 }

@@ -1,12 +1,12 @@
 // Handles one connection. A move gets its reply only once it's safely on disk.
 import error
 import net
-import tasks
 import server/auth_throttle
 import server/listener
 import server/rate { Rate }
 import server/saved_state
 import ./bulletins { Audience }
+import ./feed { Feed }
 import ./fountain { Fountain, Judgment, Progress, database, save }
 import ./gates { Renewal }
 import ./pace
@@ -37,9 +37,6 @@ pub const options: listener.Options = listener.Options {
 
 type Session {
   address_key: u64,
-  events_seen: Int,
-  rests_seen: Int,
-  earlier_news: Text = "",  // This goes out ahead of the reply that's being worked on.
   player: Name? = none,
   plan: Plan = Plan(),
   is_watching: Bool = false,
@@ -48,6 +45,13 @@ type Session {
 }
   // Only joining changes a connection's name. The methods that lead to it have claims of their own.
   claim every method except [answer, run, sign_up, sign_in] { @player == old @player }
+
+data Reply {
+  text: Text,
+  events_before: Int? = none,  // For a move that was made, how many events came before it.
+}
+
+fn Reply.new(take text: Text) -> Reply { Reply { text } }
 
 // A sign-up that may have been saved. If it was, only this key can ever get the name.
 type SignUpInDoubt { name: Name, key: Text, cause: error.Error }
@@ -61,27 +65,26 @@ pub fn handle_connection(edit connection: listener.Connection) {
 
   // Each line that's answered has woken the fountain since it was read.
   claim before Session.answer(_, _, _) {
-    after Session.read_line_or_news(_, _) returned _ { Rests.wake called }
+    after read_line_or_news returned _ { Rests.wake called }
   }
 
   _visit = Crowd.arrive()
-  var session = Session {
-    address_key: connection.source(),
-    events_seen: database.state().news.count,
-    rests_seen: Rests.latest().number,
-  }
+  var session = Session { address_key: connection.source() }, feed = Feed()
 
   say(edit connection, "{welcome}\n")
   while not session.is_over {
-    say(edit connection, session.take_news())
-    line = session.read_line_or_news(edit connection) else continue
+    say(edit connection, feed.catch_up(session.audience()))
+    line = read_line_or_news(edit connection, feed, session.is_watching) else continue
     if line.trim().is_empty() { continue }
     Rests.wake()
 
     // A rest that began just as this line arrived mustn't be announced after its reply.
-    session.earlier_news = session.take_news()
+    var news = feed.catch_up(session.audience())
     reply = session.answer(line, connection.socket)
-    say(edit connection, "{replace(edit session.earlier_news, "")}{reply}\n")
+
+    // A move's reply also follows the news of all that was saved before it.
+    if reply.events_before is some(end) { news += feed.advance_to(end, session.audience()) }
+    say(edit connection, "{news}{reply.text}\n")
   }
 }
 
@@ -91,68 +94,15 @@ fn say(edit connection: listener.Connection, text: Str) {
   connection.flush()
 }
 
-fn Session.take_news(edit self) -> Text { @take_news_until(database.state().news.count) }
-
-fn Session.take_news_until(edit self, end: Int) -> Text {
-  rest = Rests.latest()
-  if rest.number > @rests_seen and rest.events_before <= end {
-    @rests_seen = rest.number
-    if @is_watching {
-      return "{@take_events(rest.events_before)}{bulletins.resting}{@take_events(end)}"
-    }
-  }
-
-  @take_events(end)
-}
-
-fn Session.take_events(edit self, end: Int) -> Text {
-  seen = replace(edit @events_seen, end)
-  audience = Audience { player: @player, is_watching: @is_watching }
-  bulletins.between(database.state().news, seen, end, audience)
-}
-
-// Saves a move, and puts the news of all that came before it ahead of its reply. Others may be
-// saved along with it, so only the change itself can tell which those are.
-fn Session.make_move<T: Copy + Owned>(
-  edit self,
-  move: pure fn(edit Fountain) -> T fails Refusal | Blocked uses nothing,
-) -> T {
-  claim if succeeds {
-    last save<(Int, T)> returned saved and identical(saved.1, result)
-  }
-
-  (events_before, outcome) = save(state => {
-    count = state.news.count
-    (count, move(edit state))
-  })
-
-  @earlier_news += @take_news_until(events_before)
-  outcome
-}
-
 // Returns none if there's news before a whole line has arrived.
-fn Session.read_line_or_news(self, edit connection: listener.Connection) -> List<u8>? {
-  connection.idle_timeout = if @is_watching { forever } else { idle_timeout }
+fn read_line_or_news(
+  edit connection: listener.Connection,
+  feed: Feed,
+  is_watching: Bool,
+) -> List<u8>? {
+  connection.idle_timeout = if is_watching { forever } else { idle_timeout }
   connection.mark_idle()  // A shutdown doesn't wait for a connection that is between commands.
-  connection.read_line_or(max_line_size, bulletins.arrived, () => {
-    database.state().news.count > @events_seen or Rests.latest().number > @rests_seen
-  })
-}
-
-// Wakes the connections after each event. They can't wait on the store, which knows nothing of
-// rests.
-pub fn follow_news() {
-  while not tasks.is_canceled() {
-    seen = database.state().news.count
-    bulletins.arrived.wake_all()
-    news = database.watch(state => state.news.count > seen) catch e {
-      Log.line("can't follow the news: {e}")
-      _ = tasks.sleep(1s)
-      continue
-    }
-
-    _ = news.key.wait_until(forever, () => news.is_due())
-  }
+  connection.read_line_or(max_line_size, bulletins.arrived, () => feed.is_behind())
 }
 
 pub fn send_goodbye(socket: net.Conn, reason: listener.EndReason) {
@@ -168,11 +118,13 @@ pub fn send_goodbye(socket: net.Conn, reason: listener.EndReason) {
   _ = Net.write(socket, "! {message} Goodbye.\n")
 }
 
-fn Session.answer(edit self, line: [u8], socket: net.Conn) -> Text {
+fn Session.audience(self) -> Audience { Audience { player: @player, is_watching: @is_watching } }
+
+fn Session.answer(edit self, line: [u8], socket: net.Conn) -> Reply {
   claim @player == old @player or Session.sign_up returned _ or Session.sign_in returned _
 
   @run(protocol.parse(line), socket) catch e {
-    match e {
+    text = match e {
       Refusal(reason) => @refuse(reason)
       Blocked(step) => reports.blocked(step)
       SignUpInDoubt(doubt) => {
@@ -188,6 +140,8 @@ fn Session.answer(edit self, line: [u8], socket: net.Conn) -> Text {
         }
       }
     }
+
+    Reply(text)
   }
 }
 
@@ -203,7 +157,7 @@ fn Session.refuse(edit self, reason: Refusal) -> Text {
   "! {reason.message}"
 }
 
-fn Session.run(edit self, command: Command, socket: net.Conn) -> Text {
+fn Session.run(edit self, command: Command, socket: net.Conn) -> Reply {
   // A move is made under the name that this connection has joined with, and is the one asked for.
   claim before Fountain.build(_, name, link) { name == old @player and command == :build(link) }
   claim before Fountain.remove(_, name, link) { name == old @player and command == :remove(link) }
@@ -244,62 +198,85 @@ fn Session.run(edit self, command: Command, socket: net.Conn) -> Text {
 
   // A player is only told what a move earned once it has been saved.
   claim before reports.rebuilt(_, _, told) {
-    last Session.make_move<Progress> returned saved and saved == told
+    last save<(Int, Progress)> returned saved and saved.1 == told
   }
 
   claim before reports.committed(_, told) {
-    last Session.make_move<Progress> returned saved and saved == told
+    last save<(Int, Progress)> returned saved and saved.1 == told
   }
 
   claim before reports.challenged(_, told) {
-    last Session.make_move<Judgment> returned saved and saved == told
+    last save<(Int, Judgment)> returned saved and saved.1 == told
   }
 
   // Nor are they told of a renewal before then.
   claim before reports.renewed(_, told) {
-    last Session.make_move<Renewal> returned saved and saved == told
+    last save<(Int, Renewal)> returned saved and saved.1 == told
   }
 
   @has_sent_command = true
   match command {
-    :help => protocol.help
+    :help => Reply(protocol.help)
     :quit => {
       @is_over = true
-      "Goodbye."
+      Reply("Goodbye.")
     }
-    :sign_up(name) => @sign_up(name)
-    :sign_in(name, key) => @sign_in(name, key, socket)
-    :look => reports.look(database.state())
-    :failures => reports.failures(database.state())
-    :replay(arrangement) => reports.replay(database.state(), arrangement)
-    :scores => reports.scores(database.state(), @player)
+    :sign_up(name) => Reply(@sign_up(name))
+    :sign_in(name, key) => Reply(@sign_in(name, key, socket))
+    :look => Reply(reports.look(database.state()))
+    :failures => Reply(reports.failures(database.state()))
+    :replay(arrangement) => Reply(reports.replay(database.state(), arrangement))
+    :scores => Reply(reports.scores(database.state(), @player))
     :watch => {
       @is_watching = true
-      "You'll see every row that rises. To stop: unwatch"
+      Reply("You'll see every row that rises. To stop: unwatch")
     }
     :unwatch => {
       @is_watching = false
-      "You'll only hear of finds and of changes to the gates."
+      Reply("You'll only hear of finds and of changes to the gates.")
     }
     :build(link) => {
       builder = @take_turn(pace.rebuilding)
-      reports.rebuilt("Built", link, @make_move(state => state.build(builder, link)))
+      make_move(
+        state => state.build(builder, link),
+        progress => reports.rebuilt("Built", link, progress),
+      )
     }
     :remove(link) => {
       builder = @take_turn(pace.rebuilding)
-      reports.rebuilt("Removed", link, @make_move(state => state.remove(builder, link)))
+      make_move(
+        state => state.remove(builder, link),
+        progress => reports.rebuilt("Removed", link, progress),
+      )
     }
     :renew(link) => {
       player = @take_turn(pace.rebuilding)
-      reports.renewed(link, @make_move(state => state.renew(player, link)))
+      make_move(state => state.renew(player, link), renewal => reports.renewed(link, renewal))
     }
-    :plan(planning) => @work_on_plan(planning)
+    :plan(planning) => Reply(@work_on_plan(planning))
     :commit => @commit()
     :challenge(row) => {
       challenger = @take_turn(pace.challenges)
-      reports.challenged(row, @make_move(state => state.challenge(challenger, row)))
+      make_move(
+        state => state.challenge(challenger, row),
+        judgment => reports.challenged(row, judgment),
+      )
     }
   }
+}
+
+// Saves a move, and then puts its outcome into words. Other moves may be saved along with it, so
+// only the change itself can tell which events came first.
+fn make_move<T: Copy + Owned>(
+  move: pure fn(edit Fountain) -> T fails Refusal | Blocked uses nothing,
+  report: fn(T) -> Text,
+) -> Reply {
+  (events_before, outcome) = save(state => {
+    count = state.news.count
+    (count, move(edit state))
+  })
+
+  Reply { text: report(outcome), events_before }
 }
 
 fn Session.work_on_plan(edit self, command: PlanCommand) -> Text {
@@ -330,7 +307,7 @@ fn Session.work_on_plan(edit self, command: PlanCommand) -> Text {
   }
 }
 
-fn Session.commit(edit self) -> Text {
+fn Session.commit(edit self) -> Reply {
   builder = @player else fail Refusal.not_joined
   plan = @plan
   if plan.steps.is_empty() { fail Refusal.empty_plan }
@@ -338,9 +315,12 @@ fn Session.commit(edit self) -> Text {
   // A plan that's already blocked costs nothing. The move tries it again, as the gates may change.
   _ = plan.applied_to(database.state().gates, builder)
   pace.keep_to(pace.rebuilding, builder, moves: plan.steps.size)
-  progress = @make_move(state => state.commit(builder, plan))
+  reply = make_move(
+    state => state.commit(builder, plan),
+    progress => reports.committed(plan.steps.size, progress),
+  )
   @plan = Plan()
-  reports.committed(plan.steps.size, progress)
+  reply
 }
 
 // Returns the player's name, if they may make a move now. The limit is on the name, so it's no use
