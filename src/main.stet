@@ -9,6 +9,7 @@ import server/listener
 import server/saved_state
 import ./feed
 import ./fountain { Fountain, database }
+import ./joining
 import ./pump { Crowd, Headcount }
 import ./rests { Rests, RowCount }
 import ./talk
@@ -21,7 +22,7 @@ claim never uses Fountain.commit except [talk.Session.run]
 claim never uses Fountain.challenge except [talk.Session.run]
 
 // A move that was saved in any other way would have its reply overtake earlier news.
-claim never uses fountain.save except [talk.make_move, talk.Session.sign_up, pump.run]
+claim never uses fountain.save except [talk.make_move, joining.sign_up, pump.run]
 
 // A beat's row counts toward idleness, so no player may choose it or hurry it.
 claim never uses Fountain.beat except [pump.run]

@@ -1,7 +1,6 @@
 // Handles one connection. A move gets its reply only once it's safely on disk.
 import error
 import net
-import server/auth_throttle
 import server/listener
 import server/rate { Rate }
 import server/saved_state
@@ -9,6 +8,7 @@ import ./bulletins { Audience }
 import ./feed { Feed }
 import ./fountain { Fountain, Judgment, Progress, database, save }
 import ./gates { Renewal }
+import ./joining { SignUpInDoubt }
 import ./pace
 import ./plans { Blocked, Plan }
 import ./players { Name }
@@ -44,7 +44,7 @@ type Session {
   is_over: Bool = false,
 }
   // Only joining changes a connection's name. The methods that lead to it have claims of their own.
-  claim every method except [answer, run, sign_up, sign_in] { @player == old @player }
+  claim every method except [answer, run, play_as] { @player == old @player }
 
 data Reply {
   text: Text,
@@ -52,9 +52,6 @@ data Reply {
 }
 
 fn Reply.new(take text: Text) -> Reply { Reply { text } }
-
-// A sign-up that may have been saved. If it was, only this key can ever get the name.
-type SignUpInDoubt { name: Name, key: Text, cause: error.Error }
 
 pub fn handle_connection(edit connection: listener.Connection) {
   // Nothing is still held back while a command runs, where a slow disk would delay it and a crash
@@ -121,7 +118,7 @@ pub fn send_goodbye(socket: net.Conn, reason: listener.EndReason) {
 fn Session.audience(self) -> Audience { Audience { player: @player, is_watching: @is_watching } }
 
 fn Session.answer(edit self, line: [u8], socket: net.Conn) -> Reply {
-  claim @player == old @player or Session.sign_up returned _ or Session.sign_in returned _
+  claim @player == old @player or joining.sign_up returned _ or joining.sign_in returned _
 
   @run(protocol.parse(line), socket) catch e {
     text = match e {
@@ -190,9 +187,10 @@ fn Session.run(edit self, command: Command, socket: net.Conn) -> Reply {
     rate.spend called or fails Blocked
   }
 
+  // A name is only the connection's once it has been signed up for, or signed in to with this key.
   claim match command {
-    :sign_up(name) if succeeds => @player == name and Session.sign_up returned _
-    :sign_in(name, _) if succeeds => @player == name and Session.sign_in returned _
+    :sign_up(name) if succeeds => @player == name and joining.sign_up(name) returned _
+    :sign_in(name, key) if succeeds => @player == name and joining.sign_in(name, key) returned _
     else => @player == old @player
   }
 
@@ -221,8 +219,16 @@ fn Session.run(edit self, command: Command, socket: net.Conn) -> Reply {
       @is_over = true
       Reply("Goodbye.")
     }
-    :sign_up(name) => Reply(@sign_up(name))
-    :sign_in(name, key) => Reply(@sign_in(name, key, socket))
+    :sign_up(name) => {
+      key = joining.sign_up(name, @address_key)
+      @play_as(name)
+      Reply("Welcome, {name}. To come back, {reminder(name, key)}")
+    }
+    :sign_in(name, key) => {
+      joining.sign_in(name, key, socket)
+      @play_as(name)
+      Reply("Welcome back, {name}.")
+    }
     :look => Reply(reports.look(database.state()))
     :failures => Reply(reports.failures(database.state()))
     :replay(arrangement) => Reply(reports.replay(database.state(), arrangement))
@@ -331,60 +337,12 @@ fn Session.take_turn(self, limit: Rate) -> Name {
   name
 }
 
-fn Session.sign_up(edit self, name: Name) -> Text {
-  // The name is only the connection's once it has been saved as a new one.
-  claim if fails { @player == old @player }
-  claim if succeeds {
-    @player == name
-      and save returned _
-      and any Fountain.sign_up(_, saved, _) returned _ { saved == name }
-  }
-
-  claim before Fountain.sign_up(_, _, key_hash) {
-    any players.new_key() returned key { key_hash == players.hash_key(key) }
-  }
-
-  pace.keep_to(pace.sign_ups, "{@address_key}")
-  key = players.new_key()
-  save(state => state.sign_up(name, players.hash_key(key))) catch error.Error(cause) {
-    if cause.had_no_effect() { fail cause }
-    fail SignUpInDoubt { name, key, cause }
-  }
+// A plan doesn't outlast a join, even one under the same name.
+fn Session.play_as(edit self, name: Name) {
+  claim @player == name
 
   @player = name
   @plan = Plan()
-  "Welcome, {name}. To come back, {reminder(name, key)}"
 }
 
 fn reminder(name: Name, key: Str) -> Text { "keep this line: join {name} {key}" }
-
-fn Session.sign_in(edit self, name: Name, key: Str, socket: net.Conn) -> Text {
-  // The name is only the connection's if the fountain has recognized it by this key.
-  claim if fails { @player == old @player }
-  claim if succeeds {
-    @player == name
-      and any Fountain.recognizes(_, asked, given) returned true { asked == name and given == key }
-  }
-
-  match try_key(auth_throttle.from_conn(socket), database.state(), name, key) {
-    :valid(player) => @player = player
-    :invalid => fail Refusal.wrong_key
-    :try_later => fail Refusal.too_fast
-  }
-
-  @plan = Plan()
-  "Welcome back, {name}."
-}
-
-// A real key is too long to guess, so it's always checked, whatever others at its address have
-// tried.
-fn try_key(
-  origin: auth_throttle.Source,
-  state: Fountain,
-  name: Name,
-  key: Str,
-) -> auth_throttle.Outcome<Name> {
-  auth_throttle.attempt(origin.unless_long_token_text(key), () => {
-    if state.recognizes(name, key) { some(name) } else { none }
-  })
-}
