@@ -12,17 +12,18 @@ import ./fountain { Fountain, database }
 import ./joining
 import ./pump { Crowd, Headcount }
 import ./rests { Rests, RowCount }
+import ./session { Session }
 import ./talk
 
 // Session.run proves whose name a move is made under, so there must be no way round it.
-claim never uses Fountain.build except [talk.Session.run]
-claim never uses Fountain.remove except [talk.Session.run]
-claim never uses Fountain.renew except [talk.Session.run]
-claim never uses Fountain.commit except [talk.Session.run]
-claim never uses Fountain.challenge except [talk.Session.run]
+claim never uses Fountain.build except [Session.run]
+claim never uses Fountain.remove except [Session.run]
+claim never uses Fountain.renew except [Session.run]
+claim never uses Fountain.commit except [Session.run]
+claim never uses Fountain.challenge except [Session.run]
 
 // A move that was saved in any other way would have its reply overtake earlier news.
-claim never uses fountain.save except [talk.make_move, joining.sign_up, pump.run]
+claim never uses fountain.save except [session.make_move, joining.sign_up, pump.run]
 
 // A beat's row counts toward idleness, so no player may choose it or hurry it.
 claim never uses Fountain.beat except [pump.run]
