@@ -164,27 +164,27 @@ fn Session.run(edit self, command: Command, socket: net.Conn) -> Reply {
       Reply("You'll only hear of finds and of changes to the gates.")
     }
     :build(link) => {
-      builder = @take_turn(pace.rebuilding)
+      builder = @paced_name(pace.rebuilding)
       make_move(
         state => state.build(builder, link),
         progress => reports.rebuilt("Built", link, progress),
       )
     }
     :remove(link) => {
-      builder = @take_turn(pace.rebuilding)
+      builder = @paced_name(pace.rebuilding)
       make_move(
         state => state.remove(builder, link),
         progress => reports.rebuilt("Removed", link, progress),
       )
     }
     :renew(link) => {
-      player = @take_turn(pace.rebuilding)
+      player = @paced_name(pace.rebuilding)
       make_move(state => state.renew(player, link), renewal => reports.renewed(link, renewal))
     }
     :plan(planning) => Reply(@work_on_plan(planning))
     :commit => @commit()
     :challenge(row) => {
-      challenger = @take_turn(pace.challenges)
+      challenger = @paced_name(pace.challenges)
       make_move(
         state => state.challenge(challenger, row),
         judgment => reports.challenged(row, judgment),
@@ -208,21 +208,18 @@ fn make_move<T: Copy + Owned>(
 }
 
 fn Session.work_on_plan(edit self, command: PlanCommand) -> Text {
-  builder = @player else fail Refusal.not_joined
+  builder = @name()
   state = database.state()
   match command {
-    :show => {
-      if @plan.steps.is_empty() { fail Refusal.empty_plan }
-      reports.look_at_plan(state, builder, @plan)
-    }
+    :show => reports.look_at_plan(state, builder, @nonempty_plan())
     :add(step) => {
       planned = @plan.add(step, state.gates, builder)
       reports.step_added(@plan.steps.size, step, state.forecast(builder, planned))
     }
     :trial(row) => {
-      if @plan.steps.is_empty() { fail Refusal.empty_plan }
+      plan = @nonempty_plan()
       pace.keep_to(pace.challenges, builder)
-      reports.tried(@plan.applied_to(state.gates, builder).links(), row)
+      reports.tried(plan.applied_to(state.gates, builder).links(), row)
     }
     :drop(number) => {
       @plan.drop(number)
@@ -236,9 +233,8 @@ fn Session.work_on_plan(edit self, command: PlanCommand) -> Text {
 }
 
 fn Session.commit(edit self) -> Reply {
-  builder = @player else fail Refusal.not_joined
-  plan = @plan
-  if plan.steps.is_empty() { fail Refusal.empty_plan }
+  builder = @name()
+  plan = @nonempty_plan()
 
   // A plan that's already blocked costs nothing. The move tries it again, as the gates may change.
   _ = plan.applied_to(database.state().gates, builder)
@@ -251,14 +247,6 @@ fn Session.commit(edit self) -> Reply {
   reply
 }
 
-// Returns the player's name, if they may make a move now. The limit is on the name, so it's no use
-// connecting twice.
-fn Session.take_turn(self, limit: Rate) -> Name {
-  name = @player else fail Refusal.not_joined
-  pace.keep_to(limit, name)
-  name
-}
-
 // A plan doesn't outlast a join, even one under the same name.
 fn Session.play_as(edit self, name: Name) {
   claim @player == name
@@ -268,3 +256,18 @@ fn Session.play_as(edit self, name: Name) {
 }
 
 fn reminder(name: Name, key: Str) -> Text { "keep this line: join {name} {key}" }
+
+fn Session.name(self) -> Name { @player else fail Refusal.not_joined }
+
+// Returns the player's name, once this move has been counted toward their pace. The limit is on the
+// name, so it's no use connecting twice.
+fn Session.paced_name(self, limit: Rate) -> Name {
+  name = @name()
+  pace.keep_to(limit, name)
+  name
+}
+
+fn Session.nonempty_plan(self) -> read Plan {
+  if @plan.steps.is_empty() { fail Refusal.empty_plan }
+  @plan
+}
