@@ -1,6 +1,5 @@
 // Decides which events a connection is told of, and words them. Each line begins with a star, so
 // that it can be told from a reply.
-import tasks
 import ./arrangements
 import ./fountain { Fixes, Judgment }
 import ./news { Event, News }
@@ -9,9 +8,6 @@ import ./plans { Step }
 import ./players { Name }
 import ./reports { in_failures, in_points, numbers }
 import ./tubes { Link, Row }
-
-// This is woken whenever there's an event or a rest to tell of.
-pub const arrived = tasks.Notify.new()
 
 pub const resting = "* The fountain is resting. Send any command to wake it.\n"
 

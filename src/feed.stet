@@ -4,6 +4,9 @@ import ./bulletins { Audience }
 import ./fountain { database }
 import ./rests { Rests }
 
+// This is woken whenever there's an event or a rest to tell of.
+pub const arrived = tasks.Notify.new()
+
 pub type Feed { events_seen: Int, rests_seen: Int }
 
 // A new feed only tells of what happens from now on.
@@ -47,7 +50,7 @@ fn news_between(start: Int, end: Int, audience: Audience) -> Text {
 pub fn follow_news() {
   while not tasks.is_canceled() {
     seen = database.state().news.count
-    bulletins.arrived.wake_all()
+    arrived.wake_all()
     news = database.watch(state => state.news.count > seen) catch e {
       Log.line("can't follow the news: {e}")
       _ = tasks.sleep(1s)

@@ -10,8 +10,8 @@ import server/saved_state
 import ./feed
 import ./fountain { Fountain, database }
 import ./joining
-import ./pump { Crowd, Headcount }
-import ./rests { Rests, RowCount }
+import ./pump
+import ./rests { Rests, RestTracker }
 import ./session { Session }
 import ./talk
 
@@ -53,9 +53,7 @@ fn main() {
   system.private_file_modes()
   options = cli.read<Options>("fountain")
   folder: Path = options.data?.path() else "data"
-  with saved_state.Store = database.open_in(folder, saved_state.Options {}),
-      Crowd = Headcount(),
-      Rests = RowCount() {
+  with saved_state.Store = database.open_in(folder, saved_state.Options {}), Rests = RestTracker() {
     database.upkeep().run(() => serve(options.listen, options.beat))
   }
 }

@@ -1,29 +1,11 @@
-// Releases the fountain's own rows, one at each beat. It rests while nobody is connected or
-// everyone has gone quiet, so that the gates don't wear away overnight.
+// Releases the fountain's own rows, one at each beat, unless it's resting.
 import error
 import tasks
 import ./arrangements
+import ./feed
 import ./fountain { database, save }
 import ./rests { Rests }
 import ./tubes { Row }
-
-pub shared port Crowd = Headcount { arrive, leave, is_empty }
-
-pub type Headcount { visitors: Int = 0 }
-
-// However a connection ends, its Visit is dropped, and that runs the cleanup.
-pub unique type Visit {} cleanup Crowd.leave()
-
-pub fn Headcount.new() -> Headcount { Headcount {} }
-
-pub fn Headcount.arrive(edit self) -> Visit {
-  @visitors += 1
-  Visit {}
-}
-
-pub fn Headcount.leave(edit self) { @visitors -= 1 }
-
-pub fn Headcount.is_empty(self) -> Bool { @visitors == 0 }
 
 pub fn run(beat: Duration) {
   // No row is released during a rest, and each one that's saved is counted before the next.
@@ -33,7 +15,7 @@ pub fn run(beat: Duration) {
   }
 
   while tasks.sleep(beat) is :woke {
-    if Crowd.is_empty() or Rests.is_resting() { continue }
+    if Rests.is_resting() { continue }
     fresh = random_row()
     save(state => state.beat(fresh)) catch e {
       Log.line("can't save a beat: {e}")
@@ -42,7 +24,8 @@ pub fn run(beat: Duration) {
       if e is error.Error(failure) and failure.had_no_effect() { continue }
     }
 
-    Rests.count_row(database.state().news.count)
+    has_begun_rest = Rests.count_row(database.state().news.count)
+    if has_begun_rest { feed.arrived.wake_all() }
   }
 }
 

@@ -1,9 +1,7 @@
 // Reads one connection's lines, and decides when it's sent its replies and its news.
 import net
 import server/listener
-import ./bulletins
-import ./feed { Feed }
-import ./pump { Crowd }
+import ./feed { Feed, arrived }
 import ./rests { Rests }
 import ./session { Session }
 
@@ -36,7 +34,7 @@ pub fn handle_connection(edit connection: listener.Connection) {
     after read_line_or_news returned _ { Rests.wake called }
   }
 
-  _visit = Crowd.arrive()
+  _visit = Rests.arrive()
   var session = Session(connection.source()), feed = Feed()
 
   say(edit connection, "{welcome}\n")
@@ -70,7 +68,7 @@ fn read_line_or_news(
 ) -> List<u8>? {
   connection.idle_timeout = if is_watching { forever } else { idle_timeout }
   connection.mark_idle()  // A shutdown doesn't wait for a connection that is between commands.
-  connection.read_line_or(max_line_size, bulletins.arrived, () => feed.is_behind())
+  connection.read_line_or(max_line_size, arrived, () => feed.is_behind())
 }
 
 pub fn send_goodbye(socket: net.Conn, reason: listener.EndReason) {
