@@ -7,41 +7,13 @@ import server/scenarios {
   write_bytes_until,
 }
 import ./players
+import ./scenes/helpers {
+  Ending, challenge, come_back, connect, end_server, exchange, join, last_line, listen,
+  no_such_gate, post, reward, send, sign_in_line, too_fast, wait_until, wear, with_beat,
+  with_server,
+}
 
 with scenarios
-
-fn with_beat(beat: Str, scenario: fn()) {
-  scenarios.run(main, settings: ["--listen", "127.0.0.1:8090", "--beat", beat], scenario)
-}
-
-// The beat is so slow that the fountain's random rows don't disturb the test.
-fn with_server(scenario: fn()) { with_beat("100h", scenario) }
-
-// Sends text on the named connection, which stays open, and returns the lines that arrive.
-fn exchange(connection: Str, text: Str) -> List<Text> {
-  write_bytes(connection, text, 1s).bytes().utf8_lossy().lines().map(line => "{line}")
-}
-
-fn connect(connection: Str) { _ = listen(connection) }
-
-fn listen(connection: Str) -> List<Text> { exchange(connection, "") }
-
-// Sends a command, and returns its reply without any news.
-fn send(connection: Str, command: Str) -> Text {
-  exchange(connection, "{command}\n").filter(line => not line.starts_with("*")).join("\n")
-}
-
-// The line that a reply tells its player to come back with.
-fn sign_in_line(reply: Str) -> Text {
-  rest = reply.cut_text("keep this line: ").1 else panic("no key in: {reply}")
-  rest.cut('\n').0
-}
-
-// Signs up on a connection of the same name, and returns the line that signs in again.
-fn join(name: Str) -> Text {
-  connect(name)
-  sign_in_line(send(name, "join {name}"))
-}
 
 // ## Connections and players
 
@@ -231,16 +203,6 @@ test "a sign-up that a shutdown leaves in doubt still gives its key" {
   })
 }
 
-type Ending = shutdown | crash | power_cut
-
-fn end_server(ending: Ending) {
-  match ending {
-    :shutdown => send_sigterm()
-    :crash => kill()
-    :power_cut => power_loss()
-  }
-}
-
 test "whatever the disk does, a sign-up that's answered leaves its name free or gives its key" {
   with_server(() => {
     connect("ann")
@@ -323,10 +285,6 @@ test "when several builders want the same tube at once, only one gets it" {
 }
 
 // ## Challenges
-
-fn last_line(reply: Str) -> Text { reply.lines().last() else "" }
-
-fn challenge(name: Str, row: Str) -> Text { last_line(send(name, "challenge {row}")) }
 
 test "a row that comes out wrong is drawn, and earns points" {
   with_server(() => {
@@ -420,19 +378,6 @@ test "a fixed failure that comes back pays a new finder, but not its old one" {
     for command in ["build 1 b d", "remove 1 b d"] { _ = send("ann", command) }
     expect challenge("bo", "1 6 2 3 4 5") == "You found failure 162345, and earn 2 points!"
   })
-}
-
-// Returns what the reply to a build or a removal says after its first line.
-fn reward(name: Str, command: Str) -> Text { send(name, command).cut('\n').1 else "" }
-
-// Starts the server again after it has ended, and signs these players back in.
-fn come_back(returns: [(Text, Text)]) {
-  start([])
-  for (name, line) in returns {
-    close(name)
-    connect(name)
-    expect send(name, line) == "Welcome back, {name}."
-  }
 }
 
 test "an arrangement pays each builder once for fixing it, however the server ends" {
@@ -982,12 +927,6 @@ test "news doesn't spoil a line that's half typed" {
   })
 }
 
-// Sends commands without waiting for their replies, and returns the lines that had already arrived.
-fn post(connection: Str, commands: Str) -> List<Text> {
-  reply = write_bytes_until(connection, "{commands}\n", 0s, _ => true)
-  reply.bytes().utf8_lossy().lines().map(line => "{line}")
-}
-
 test "news of a move comes before the reply to a later one, and after that to an earlier one" {
   with_server(() => {
     for name in ["ann", "bo", "cy"] { _ = join(name) }
@@ -1095,8 +1034,6 @@ test "a silent visitor is sent home after half an hour, but a watcher may stay" 
 
 // ## Pace
 
-const too_fast = "! Not so fast. Wait a little, and try again."
-
 test "a player gets five challenges at once and then one every five seconds, on any connection" {
   with_server(() => {
     ann_returns = join("ann")
@@ -1125,11 +1062,6 @@ test "a flood of building or of sign-ups is cut short" {
     joined = exchange("ann", List.filled_by(101, i => "join p{i}\n").join(""))
     expect joined.size == 101 and joined.count(line => line == too_fast) == 2
   })
-}
-
-// Waits until this long after `since`. Each exchange takes some time of its own.
-fn wait_until(elapsed: Duration, since: scenarios.Checkpoint) {
-  wait(elapsed - Duration.from_ms(checkpoint().at - since.at))
 }
 
 test "a builder who has used up their moves gets another after two seconds" {
@@ -1539,20 +1471,8 @@ test "a commit that can't be saved keeps its plan, and works once there's room" 
 // ## Renewing
 
 const not_worn = "! A gate can only be renewed once it has 10 swaps left or fewer."
-const no_such_gate = "! There's no such gate. Try: look"
 const usual_renewal = "Renewed 4 E F. It has 50 swaps left (it had 10)."
 const still_anns = "It's still ann's, since it wasn't idle."
-
-// Has a team of new players release a row that comes out in order, within their pace. The usual
-// row swaps only at 4 E F.
-fn wear(team: Str, times: Size, row: Str = "1 2 3 4 6 5") {
-  connect(team)
-  commands = List.filled_by(times, i => {
-    if i % 5 == 0 { "join {team}{i}\nchallenge {row}" } else { "challenge {row}" }
-  })
-
-  expect send(team, commands.join("\n")).count("The gates held.") == times
-}
 
 test "a starting gate is renewed once it has ten swaps left, and is then its renewer's" {
   with_server(() => {
