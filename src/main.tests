@@ -8,9 +8,9 @@ import server/scenarios {
 }
 import ./players
 import ./scenes/helpers {
-  Ending, challenge, come_back, connect, end_server, exchange, join, last_line, listen,
-  no_such_gate, post, reward, send, sign_in_line, too_fast, wait_until, wear, with_beat,
-  with_server,
+  needs_a_name, not_yours, plan_usage, sign_in, Ending, challenge, come_back, connect, end_server,
+  exchange, join, last_line, listen, no_such_gate, post, reward, send, sign_in_line, too_fast,
+  wait_until, wear, with_beat, with_server,
 }
 
 with scenarios
@@ -86,8 +86,7 @@ test "only the right key gets a name back, even after a power failure" {
     reply = write_bytes("thief", "{bo_returns.replace("join bo", "join ann")}\n", 1s)
     expect reply.bytes() == "! That name and key don't match. Goodbye.\n" and reply.is_closed()
 
-    connect("owner")
-    expect send("owner", ann_returns) == "Welcome back, ann."
+    sign_in("owner", "ann", ann_returns)
   })
 }
 
@@ -100,7 +99,7 @@ test "asking for someone else's name leaves a connection with the name it had" {
       expect send(thief, "join ann").starts_with("! That name is taken.")
     }
 
-    expect send("visitor", "remove 8 a b") == "! You need a name for that. Try: join NAME"
+    expect send("visitor", "remove 8 a b") == needs_a_name
     expect send("bo", "remove 8 a b").starts_with("! Only its builder")
   })
 }
@@ -244,7 +243,7 @@ test "a gate that one player builds is there for everyone, but a visitor can onl
       == "Built 1 B D. The fountain sorts 576 of the 720 arrangements (it was 468)."
 
     connect("visitor")
-    expect send("visitor", "build 8 a b") == "! You need a name for that. Try: join NAME"
+    expect send("visitor", "build 8 a b") == needs_a_name
     expect send("visitor", "look") == """
                 A   B   C   D   E   F
       surface ~~~~~~~~~~~~~~~~~~~~~~~~
@@ -329,8 +328,7 @@ test "whatever fails, a find is paid once, and a payment that was confirmed is k
     ann_returns = join("ann")
     first = simulate(() => challenge("ann", "1 6 2 3 4 5"))
 
-    connect("again")
-    expect send("again", ann_returns) == "Welcome back, ann."
+    sign_in("again", "ann", ann_returns)
     second = challenge("again", "1 6 2 3 4 5")
     if first.starts_with("You found") { expect second.ends_with("No points.") }
     expect last_line(send("again", "scores")) == "You have 2 points."
@@ -462,8 +460,7 @@ test "whatever fails, an arrangement pays its builder exactly once" {
 test "a builder who races on two connections is paid once for an arrangement" {
   with_server(() => {
     ann_returns = join("ann")
-    connect("again")
-    _ = send("again", ann_returns)
+    sign_in("again", "ann", ann_returns)
     for name in ["bo", "cy"] { _ = join(name) }
     _ = challenge("bo", "1 6 2 3 4 5")
     simulate(only: [], () => {
@@ -502,8 +499,7 @@ test "whatever fails, a fix and its pay are saved together, and kept if they wer
     _ = challenge("bo", "1 6 2 3 4 5")
     first = simulate(() => send("ann", "build 1 b d"))
 
-    connect("again")
-    expect send("again", ann_returns) == "Welcome back, ann."
+    sign_in("again", "ann", ann_returns)
     second = send("again", "build 1 b d")
     if first.starts_with("Built") { expect second.starts_with("! One of those tubes") }
     expect send("again", "scores") == "     2  ann\n     2  bo\nYou have 2 points."
@@ -517,11 +513,8 @@ test "a power failure doesn't let an arrangement pay its finder again" {
     _ = challenge("ann", "1 6 2 3 4 5")
     for command in ["build 1 b d", "remove 1 b d"] { _ = send("ann", command) }
     power_loss()
-    start([])
-
-    connect("again")
-    _ = send("again", ann_returns)
-    expect challenge("again", "10 60 20 30 40 50")
+    come_back([("ann", ann_returns)])
+    expect challenge("ann", "10 60 20 30 40 50")
       == "Failure 162345 is back, but you've been paid for it before. No points."
   })
 }
@@ -672,7 +665,7 @@ test "a visitor's refused command starts the count again, and only a watcher hea
     _ = send("watcher", "watch")
     first = listen_for("watcher", 39)
     expect first.count(is_own_row) == 39
-    expect send("visitor", "build 8 a b") == "! You need a name for that. Try: join NAME"
+    expect send("visitor", "build 8 a b") == needs_a_name
     expect rests_after(79, first + listen_for("watcher", 50))
     expect not listen("visitor").has(resting)
   })
@@ -862,8 +855,7 @@ test "a visitor hears of a fix and a find that earn nothing" {
 test "a player gets no news of their own moves, even where they're watching" {
   with_server(() => {
     ann_returns = join("ann")
-    connect("second")
-    expect send("second", ann_returns) == "Welcome back, ann."
+    sign_in("second", "ann", ann_returns)
     _ = send("second", "watch")
     expect send("ann", find_fix_and_find_again).contains("Failure 162345 is back")
     expect listen("second") == []
@@ -1042,8 +1034,7 @@ test "a player gets five challenges at once and then one every five seconds, on 
       expect challenge("ann", "1 2 3 4 5 6") == "The gates held. No points."
     }
 
-    connect("second")
-    _ = send("second", ann_returns)
+    sign_in("second", "ann", ann_returns)
     expect challenge("second", "1 6 2 3 4 5") == too_fast
     expect challenge("bo", "1 6 2 3 4 5").starts_with("You found")
 
@@ -1182,13 +1173,12 @@ test "planning needs a name, and a step is refused as the real move would be" {
       "plan clear",
       "commit",
     ] {
-      expect send("visitor", command) == "! You need a name for that. Try: join NAME"
+      expect send("visitor", command) == needs_a_name
     }
 
     _ = join("ann")
-    expect send("ann", "plan remove 1 a f")
-      == "! Only its builder can remove that gate, unless it goes idle."
-    expect send("ann", "plan remove 8 a b") == "! There's no such gate. Try: look"
+    expect send("ann", "plan remove 1 a f") == not_yours
+    expect send("ann", "plan remove 8 a b") == no_such_gate
     expect send("ann", "plan build 8 a b") == """
       Step 1: build 8 A B.
       The plan would sort 468 of the 720 arrangements (now 468), and fix 0 failures for 0 points.
@@ -1196,8 +1186,7 @@ test "planning needs a name, and a step is refused as the real move would be" {
     expect send("ann", "plan build 8 b c")
       == "! One of those tubes already has a gate at that height."
     expect send("ann", "plan drop 2") == "! There's no such step. Try: plan"
-    expect send("ann", each("plan clear all", "commit 1"))
-      == "! Try: plan, plan build, plan remove, plan try, plan drop, plan clear, or commit"
+    expect send("ann", each("plan clear all", "commit 1")) == plan_usage
     expect planned_steps("ann") == ["Step 1: build 8 A B."]
   })
 }
@@ -1223,8 +1212,7 @@ test "a plan is one connection's, and lasts until that joins again or closes" {
   with_server(() => {
     ann_returns = join("ann")
     plan("ann", ["build 8 a b"])
-    connect("second")
-    _ = send("second", ann_returns)
+    sign_in("second", "ann", ann_returns)
     expect send("second", "plan") == empty_plan
     expect send("ann", "join ann").starts_with("! That name is taken.")
     expect planned_steps("ann") == ["Step 1: build 8 A B."]
@@ -1486,7 +1474,7 @@ test "a starting gate is renewed once it has ten swaps left, and is then its ren
 
     wear("second", 1)
     for name in names { _ = listen(name) }
-    expect exchange("ann", "RENEW 4 f e\n") == ["Renewed 4 E F. It has 50 swaps left (it had 10)."]
+    expect exchange("ann", "RENEW 4 f e\n") == [usual_renewal]
     expect listen("bo") == ["* ann renewed 4 E F."]
     picture = send("ann", "look")
     expect picture.contains("4 E F  50 swaps left  by ann\n")
@@ -1512,11 +1500,10 @@ test "a renewal needs a name and a gate that's still there, and can't be planned
     _ = join("ann")
     wear("team", 50)
     expect send("ann", "renew 4 e f") == no_such_gate
-    expect send("ann", "plan renew 4 E F")
-      == "! Try: plan, plan build, plan remove, plan try, plan drop, plan clear, or commit"
+    expect send("ann", "plan renew 4 E F") == plan_usage
 
     connect("visitor")
-    expect send("visitor", "renew 1 a f") == "! You need a name for that. Try: join NAME"
+    expect send("visitor", "renew 1 a f") == needs_a_name
     for connection in ["ann", "visitor"] {
       expect send(connection, "renew 9 a b")
         == "! Give a height from 1 to 8 and two different tubes from A to F, as in: 3 A D"
@@ -1576,8 +1563,7 @@ test "renewing another player's working gate is no way to take it out" {
     expect listen("ann").last() == "* bo renewed 8 E F."
     expect send("bo", "look").contains("8 E F  50 swaps left  by ann\n")
 
-    expect send("bo", each("remove 8 e f", "plan remove 8 e f"))
-      == "! Only its builder can remove that gate, unless it goes idle."
+    expect send("bo", each("remove 8 e f", "plan remove 8 e f")) == not_yours
     expect send("ann", "remove 8 e f").starts_with("Removed 8 E F.")
   })
 }
@@ -1622,7 +1608,7 @@ test "when two players renew a gate at once, only one does, and it's theirs" {
     wear("team", 40)
     close("team")
     replies = simulate(only: [], () => tasks.map(["ann", "bo"], name => send(name, "renew 4 e f")))
-    expect replies.sorted() == [not_worn, "Renewed 4 E F. It has 50 swaps left (it had 10)."]
+    expect replies.sorted() == [not_worn, usual_renewal]
 
     winner = if replies[0] == not_worn { "bo" } else { "ann" }
     expect send("ann", "look").contains("4 E F  50 swaps left  by {winner}\n")

@@ -31,20 +31,23 @@ pub fn wait_until(elapsed: Duration, since: scenarios.Checkpoint) {
 
 // ## Connections
 
+fn lines_of(reply: scenarios.Reply) -> List<Text> {
+  reply.bytes().utf8_lossy().lines().map(line => "{line}")
+}
+
 // Sends text on the named connection, which stays open, and returns the lines that arrive.
 pub fn exchange(connection: Str, text: Str) -> List<Text> {
-  write_bytes(connection, text, 1s).bytes().utf8_lossy().lines().map(line => "{line}")
+  lines_of(write_bytes(connection, text, 1s))
 }
 
 // Sends commands without waiting for their replies, and returns the lines that had already arrived.
 pub fn post(connection: Str, commands: Str) -> List<Text> {
-  reply = write_bytes_until(connection, "{commands}\n", 0s, _ => true)
-  reply.bytes().utf8_lossy().lines().map(line => "{line}")
+  lines_of(write_bytes_until(connection, "{commands}\n", 0s, _ => true))
 }
 
-pub fn connect(connection: Str) { _ = listen(connection) }
-
 pub fn listen(connection: Str) -> List<Text> { exchange(connection, "") }
+
+pub fn connect(connection: Str) { _ = listen(connection) }
 
 // Sends a command, and returns its reply without any news.
 pub fn send(connection: Str, command: Str) -> Text {
@@ -67,13 +70,18 @@ pub fn join(name: Str) -> Text {
   sign_in_line(send(name, "join {name}"))
 }
 
+// Signs in on a new connection, with the line that `join` returned for this name.
+pub fn sign_in(connection: Str, name: Str, line: Str) {
+  connect(connection)
+  expect send(connection, line) == "Welcome back, {name}."
+}
+
 // Starts the server again after it has ended, and signs these players back in.
 pub fn come_back(returns: [(Text, Text)]) {
   start([])
   for (name, line) in returns {
     close(name)
-    connect(name)
-    expect send(name, line) == "Welcome back, {name}."
+    sign_in(name, name, line)
   }
 }
 
@@ -97,6 +105,10 @@ pub fn wear(team: Str, times: Size, row: Str = "1 2 3 4 6 5") {
 
 // ## Refusals
 
+pub const needs_a_name = "! You need a name for that. Try: join NAME"
 pub const too_fast = "! Not so fast. Wait a little, and try again."
-
 pub const no_such_gate = "! There's no such gate. Try: look"
+pub const not_yours = "! Only its builder can remove that gate, unless it goes idle."
+
+pub const plan_usage =
+  "! Try: plan, plan build, plan remove, plan try, plan drop, plan clear, or commit"
