@@ -1044,18 +1044,7 @@ test "a player gets five challenges at once and then one every five seconds, on 
   })
 }
 
-test "a flood of building or of sign-ups is cut short" {
-  with_server(() => {
-    _ = join("ann")
-    built = exchange("ann", "build 8 a b\nremove 8 a b\n".repeat(13))
-    expect built.size == 26 and built.count(line => line == too_fast) == 2
-
-    joined = exchange("ann", List.filled_by(101, i => "join p{i}\n").join(""))
-    expect joined.size == 101 and joined.count(line => line == too_fast) == 2
-  })
-}
-
-test "a builder who has used up their moves gets another after two seconds" {
+test "a builder who has used up their moves gets another after two seconds, and at most 24" {
   with_server(() => {
     _ = join("ann")
     since = checkpoint()
@@ -1068,10 +1057,14 @@ test "a builder who has used up their moves gets another after two seconds" {
     wait_until(2s, since)
     replies = exchange("ann", "build 8 a b\nremove 8 a b\n")
     expect replies is [built, refused] and built.starts_with("Built 8 A B.") and refused == too_fast
+
+    wait(2m)
+    flood = exchange("ann", "remove 8 a b\nbuild 8 a b\n".repeat(13))
+    expect flood.size == 26 and flood.count(line => line == too_fast) == 2
   })
 }
 
-test "an address that has used up its sign-ups gets another after a minute" {
+test "an address that has used up its sign-ups gets another after a minute, and at most 100" {
   with_server(() => {
     connect("class")
     since = checkpoint()
@@ -1086,6 +1079,13 @@ test "an address that has used up its sign-ups gets another after a minute" {
     expect replies is [joined, refused]
       and joined.starts_with("Welcome, x.")
       and refused == too_fast
+
+    // The count is the address's, so a name from another connection is part of it.
+    wait(2h)
+    _ = join("ann")
+    connect("flood")
+    flood = exchange("flood", List.filled_by(101, i => "join q{i}\n").join(""))
+    expect flood.size == 101 and flood.count(line => line == too_fast) == 2
   })
 }
 
