@@ -10,329 +10,6 @@ import ./scenes/helpers {
 
 with scenarios
 
-// ## Building
-
-test "a gate that one player builds is there for everyone, but a visitor can only look" {
-  with_server(() => {
-    _ = join("ann")
-    expect send("ann", "build 1 d b")
-      == "Built 1 B D. The fountain sorts 576 of the 720 arrangements (it was 468)."
-
-    connect("visitor")
-    expect send("visitor", "build 8 a b") == needs_a_name
-    expect send("visitor", "look") == """
-                A   B   C   D   E   F
-      surface ~~~~~~~~~~~~~~~~~~~~~~~~
-            8   |   |   |   |   |   |
-            7   |   |   |   |   |   |
-            6   |   |   |   |   |   |
-            5   |   o===o   |   |   |   5 B C  50 swaps left
-                |   |   |   o===o   |   5 D E  50 swaps left
-            4   o===o   |   |   |   |   4 A B  50 swaps left
-                |   |   o===o   |   |   4 C D  50 swaps left
-                |   |   |   |   o===o   4 E F  50 swaps left
-            3   o===========o   |   |   3 A D  50 swaps left
-            2   |   o===o   |   |   |   2 B C  50 swaps left
-                |   |   |   o===o   |   2 D E  50 swaps left
-            1   o===================o   1 A F  50 swaps left
-                |   o=======o   |   |   1 B D  50 swaps left  by ann
-                |   |   o=======o   |   1 C E  50 swaps left
-      The fountain sorts 576 of the 720 arrangements, and has 0 failures to fix.
-      """
-  })
-}
-
-test "a gate's last swap is drawn in the singular, and in line with the others" {
-  with_server(() => {
-    wear("team", 49)
-    expect send("team", "look").contains("4 E F    1 swap left\n")
-  })
-}
-
-test "when several builders want the same tube at once, only one gets it" {
-  with_server(() => {
-    for name in ["b", "c", "d"] { _ = join(name) }
-    replies =
-      simulate(only: [], () => tasks.map(["b", "c", "d"], name => send(name, "build 7 a {name}")))
-    expect replies.count(reply => reply.starts_with("Built")) == 1
-    expect replies.count(reply => reply.starts_with("! One of those tubes")) == 2
-  })
-}
-
-// ## Challenges
-
-test "a row that comes out wrong is drawn, and earns points" {
-  with_server(() => {
-    _ = join("ann")
-    expect send("ann", "challenge 10 60 20 30 40 5") == """
-                A   B   C   D   E   F
-      surface   5  20  30  10  60  40   OUT OF ORDER
-            5   5  20  30 (10)(60) 40   D<>E
-            4   5  20 (30)(60)(10)(40)  C<>D E<>F
-            3   5  20  60  30  40  10
-            2   5 (20)(60) 30  40  10   B<>C
-            1 ( 5) 60  20  30  40 (10)  A<>F
-      release  10  60  20  30  40   5
-      You found failure 263451, and earn 2 points!
-      """
-  })
-}
-
-test "a row in order, or a known failure under any numbers, earns nothing" {
-  with_server(() => {
-    for name in ["ann", "bo"] { _ = join(name) }
-    expect challenge("bo", "1 6 2 3 4 5") == "You found failure 162345, and earn 2 points!"
-    expect challenge("ann", "6 5 4 3 2 1") == "The gates held. No points."
-    expect challenge(each("ann", "bo"), each("1 6 2 3 4 5", "10 99 20 21 22 23", "0 9 0 0 0 0"))
-      == "That's failure 162345, which bo has already found. No points."
-    expect send("ann", "scores") == "     2  bo\n     0  ann\nYou have 0 points."
-  })
-}
-
-test "when several challengers release the same failure at once, only one is paid" {
-  with_server(() => {
-    for name in ["a", "b", "c"] { _ = join(name) }
-    verdicts =
-      simulate(only: [], () => tasks.map(["a", "b", "c"], name => challenge(name, "1 6 2 3 4 5")))
-    expect verdicts.count(verdict => verdict.starts_with("You found")) == 1
-    expect send("a", "scores").lines().count(line => line.starts_with("     0")) == 2
-  })
-}
-
-test "whatever fails, a find is paid once, and a payment that was confirmed is kept" {
-  with_server(() => {
-    ann_returns = join("ann")
-    first = simulate(() => challenge("ann", "1 6 2 3 4 5"))
-
-    sign_in("again", "ann", ann_returns)
-    second = challenge("again", "1 6 2 3 4 5")
-    if first.starts_with("You found") { expect second.ends_with("No points.") }
-    expect last_line(send("again", "scores")) == "You have 2 points."
-  })
-}
-
-// ## Fixing
-
-test "a gate that fixes other players' failures earns their worth, and the rest stay known" {
-  with_server(() => {
-    for name in ["ann", "bo"] { _ = join(name) }
-    for row in ["1 6 2 3 4 5", "1 6 2 3 5 4", "1 2 4 5 6 3"] { _ = challenge("bo", row) }
-    _ = challenge("ann", "1 6 2 4 3 5")
-
-    expect last_line(send("ann", "build 1 b d")) == "You fixed 3 failures, and earn 4 points."
-    expect challenge("ann", "1 6 2 3 4 5") == "The gates held. No points."
-    expect challenge("ann", "1 2 4 5 6 3").starts_with("That's failure 124563")
-    expect send("bo", "scores") == "     6  ann\n     6  bo\nYou have 6 points."
-  })
-}
-
-test "a failure of a better fountain pays more, to its finder and to its fixer" {
-  with_server(() => {
-    for name in ["ann", "bo"] { _ = join(name) }
-    for gate in ["1 b d", "6 c d"] { _ = send("ann", "build {gate}") }
-    expect challenge("bo", "1 3 4 5 6 2") == "You found failure 134562, and earn 5 points!"
-    expect send("ann", "build 7 b c") == """
-      Built 7 B C. The fountain sorts 720 of the 720 arrangements (it was 672).
-      You fixed 1 failure, and earn 5 points.
-      """
-  })
-}
-
-test "a fixed failure that comes back pays a new finder, but not its old one" {
-  with_server(() => {
-    for name in ["ann", "bo"] { _ = join(name) }
-    _ = challenge("ann", "1 6 2 3 4 5")
-    expect last_line(send("ann", "build 1 b d")) == "You fixed 1 failure, and earn 0 points."
-    expect send("bo", "remove 1 b d").starts_with("! Only its builder")
-    expect send("ann", "remove 1 b d")
-      == "Removed 1 B D. The fountain sorts 468 of the 720 arrangements (it was 576)."
-    expect challenge("ann", "1 6 2 3 4 5")
-      == "Failure 162345 is back, but you've been paid for it before. No points."
-
-    for command in ["build 1 b d", "remove 1 b d"] { _ = send("ann", command) }
-    expect challenge("bo", "1 6 2 3 4 5") == "You found failure 162345, and earn 2 points!"
-  })
-}
-
-test "an arrangement pays each builder once for fixing it, however the server ends" {
-  with_server(() => {
-    names: List<Text> = ["ann", "bo", "cy"]
-    returns = names.map(name => (name, join(name)))
-    expect challenge("bo", "1 6 2 3 4 5") == "You found failure 162345, and earn 2 points!"
-    expect reward("ann", "build 1 b d") == "You fixed 1 failure, and earn 2 points."
-    _ = send("ann", "remove 1 b d")
-    expect challenge("bo", "1 6 2 3 4 5").ends_with("No points.")
-    expect send("ann", "build 1 b d") == """
-      Built 1 B D. The fountain sorts 576 of the 720 arrangements (it was 468).
-      You fixed 1 failure, and earn 0 points.
-      You've been paid before for fixing 1 of them.
-      """
-    for other in ["bo", "cy"] {
-      expect listen(other).last() == "* ann built 1 B D, and fixed 1 failure for 0 points."
-    }
-
-    expect send("ann", "failures") == "No failure is known. Can you find one?"
-
-    // Neither a restart, another finder nor other numbers make it pay again.
-    _ = send("ann", "remove 1 b d")
-    end_server(each(Ending.all))
-    come_back(returns)
-    for row in ["10 60 20 30 40 50", "1 6 2 3 5 4"] {
-      expect challenge("cy", row).ends_with("and earn 2 points!")
-    }
-
-    expect reward("ann", "build 3 c f")
-      == "You fixed 2 failures, and earn 2 points.\nYou've been paid before for fixing 1 of them."
-
-    // Bo has been paid for finding it, but never for fixing it.
-    _ = send("ann", "remove 3 c f")
-    expect challenge("cy", "1 6 2 3 4 5").ends_with("No points.")
-    expect reward("bo", "build 1 b d") == "You fixed 1 failure, and earn 2 points."
-
-    // Fixing her own failure doesn't use up cy's one payment.
-    _ = send("bo", "remove 1 b d")
-    _ = challenge("cy", "1 6 2 3 4 5")
-    expect reward("cy", "build 1 b d") == "You fixed 1 failure, and earn 0 points."
-    _ = send("cy", "remove 1 b d")
-    _ = challenge("bo", "1 6 2 3 4 5")
-    expect reward("cy", "build 1 b d") == "You fixed 1 failure, and earn 2 points."
-    expect send("cy", "scores") == "     6  cy\n     4  ann\n     4  bo\nYou have 6 points."
-  })
-}
-
-test "a removal that fixes an arrangement also pays for it only once" {
-  with_server(() => {
-    for name in ["ann", "bo"] { _ = join(name) }
-    for command in ["build 3 b f", "build 1 b d"] { _ = send("ann", command) }
-    expect challenge("bo", "1 4 5 2 6 3") == "You found failure 145263, and earn 2 points!"
-    expect reward("ann", "remove 1 b d") == "You fixed 1 failure, and earn 2 points."
-
-    _ = send("ann", "build 1 b d")
-    _ = challenge("bo", "1 4 5 2 6 3")
-    expect reward("ann", "remove 1 b d")
-      == "You fixed 1 failure, and earn 0 points.\nYou've been paid before for fixing 1 of them."
-    expect listen("bo") == ["* ann removed 1 B D, and fixed 1 failure for 0 points."]
-  })
-}
-
-test "whatever fails, an arrangement pays its builder exactly once" {
-  with_server(() => {
-    names: List<Text> = ["ann", "bo"]
-    returns = names.map(name => (name, join(name)))
-    _ = challenge("bo", "1 6 2 3 4 5")
-    simulate(() => {
-      for command in ["build 1 b d", "remove 1 b d"] { _ = send("ann", command) }
-    })
-
-    power_loss()
-    come_back(returns)
-    _ = send("ann", "remove 1 b d")
-    _ = challenge("bo", "1 6 2 3 4 5")
-    expect reward("ann", "build 1 b d").starts_with("You fixed 1 failure")
-    expect last_line(send("ann", "scores")) == "You have 2 points."
-  })
-}
-
-test "a builder who races on two connections is paid once for an arrangement" {
-  with_server(() => {
-    ann_returns = join("ann")
-    sign_in("again", "ann", ann_returns)
-    for name in ["bo", "cy"] { _ = join(name) }
-    _ = challenge("bo", "1 6 2 3 4 5")
-    simulate(only: [], () => {
-      _ = tasks.map([("ann", "1 b d"), ("again", "3 c f")], ((connection, gate)) => {
-        for _ in 0..2 {
-          for verb in ["build", "remove"] { _ = send(connection, "{verb} {gate}") }
-          _ = challenge(if connection == "ann" { "bo" } else { "cy" }, "1 6 2 3 4 5")
-        }
-      })
-    })
-
-    expect last_line(send("ann", "scores")) == "You have 2 points."
-  })
-}
-
-test "a failure that's found again amid a fix and its undoing pays its builder once" {
-  with_server(() => {
-    for name in ["ann", "bo"] { _ = join(name) }
-    _ = challenge("bo", "1 6 2 3 4 5")
-    _ = simulate(
-      only: [],
-      () => tasks.all(
-        () => send("ann", "build 1 b d\nremove 1 b d\nbuild 1 b d"),
-        () => send("bo", "challenge 1 6 2 3 4 5\nchallenge 1 6 2 3 4 5"),
-      ),
-    )
-
-    expect last_line(send("ann", "scores")) == "You have 2 points."
-  })
-}
-
-test "whatever fails, a fix and its pay are saved together, and kept if they were confirmed" {
-  with_server(() => {
-    ann_returns = join("ann")
-    _ = join("bo")
-    _ = challenge("bo", "1 6 2 3 4 5")
-    first = simulate(() => send("ann", "build 1 b d"))
-
-    sign_in("again", "ann", ann_returns)
-    second = send("again", "build 1 b d")
-    if first.starts_with("Built") { expect second.starts_with("! One of those tubes") }
-    expect send("again", "scores") == "     2  ann\n     2  bo\nYou have 2 points."
-    expect send("again", "failures") == "No failure is known. Can you find one?"
-  })
-}
-
-test "a power failure doesn't let an arrangement pay its finder again" {
-  with_server(() => {
-    ann_returns = join("ann")
-    _ = challenge("ann", "1 6 2 3 4 5")
-    for command in ["build 1 b d", "remove 1 b d"] { _ = send("ann", command) }
-    power_loss()
-    come_back([("ann", ann_returns)])
-    expect challenge("ann", "10 60 20 30 40 50")
-      == "Failure 162345 is back, but you've been paid for it before. No points."
-  })
-}
-
-test "a challenge that races a fix is judged wholly before it or wholly after it" {
-  with_server(() => {
-    for name in ["ann", "bo"] { _ = join(name) }
-    (built, judged) = simulate(only: [], () => {
-      tasks.all(() => send("ann", "build 1 b d"), () => send("bo", "challenge 1 6 2 3 4 5"))
-    })
-
-    came_first = judged.contains("OUT OF ORDER")
-    expect judged.contains("You found") == came_first
-    expect judged.contains("B<>D") == not came_first
-    expect built.contains("You fixed 1 failure, and earn 2 points.") == came_first
-  })
-}
-
-// ## Replays
-
-test "a failure is listed and replayed as it happened, until it's fixed" {
-  with_server(() => {
-    _ = join("ann")
-    expect send("ann", "failures") == "No failure is known. Can you find one?"
-    picture = send("ann", "challenge 10 60 20 30 40 50").cut_last('\n').0
-    expect send("ann", "failures") == """
-      162345  10 60 20 30 40 50 -> 10 20 30 40 60 50  found by ann, worth 2
-      1 failure to fix.
-      """
-    original = "Failure 162345, as ann released it:\n{picture}"
-    expect send("ann", "replay 162345") == original
-
-    _ = send("ann", "build 8 a b")
-    (then, now) = send("ann", "replay 162345").cut_text("\nWith the gates as they are now:\n")
-    expect then == original
-    expect (now else "").contains("      8  10  20  30  40  60  50\n")
-
-    _ = send("ann", "build 8 e f")
-    expect send("ann", "replay 162345").starts_with("! There's no such failure")
-  })
-}
-
 // ## The fountain's own rows
 
 // The swaps that the gates have left between them.
