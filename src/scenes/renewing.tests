@@ -1,14 +1,12 @@
-// These tests run the real main on a simulated network, disk and clock.
+// Renewing a worn gate, and whose it is afterward.
 import tasks
 import server/scenarios { close, power_loss, wait }
-import ./scenes/helpers {
+import ./helpers {
   Ending, challenge, come_back, connect, end_server, exchange, join, last_line, listen,
   needs_a_name, no_such_gate, not_yours, plan_usage, send, too_fast, wear, with_beat, with_server,
 }
 
 with scenarios
-
-// ## Renewing
 
 const not_worn = "! A gate can only be renewed once it has 10 swaps left or fewer."
 const usual_renewal = "Renewed 4 E F. It has 50 swaps left (it had 10)."
