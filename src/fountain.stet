@@ -1,6 +1,6 @@
 // The fountain's saved state, and the moves that change it. Nothing here waits. Each move edits a
 // draft, which is thrown away if the move is refused.
-part secrecy
+part fountain/building, fountain/fixes, fountain/secrecy
 
 import server/rules
 import server/saved_state
@@ -57,6 +57,8 @@ pub type Fountain {
 pub Fountain is store.Tables
 
 pub fn Fountain.new() -> Fountain { Fountain {} }
+
+pub fn Fountain.count_wrong(self) -> Size { arrangements.count_wrong(@gates.links()) }
 
 pub const database = saved_state.Database<Fountain>.new()
 
@@ -187,286 +189,6 @@ fn Fountain.pay(edit self, name: Name, points: Points) {
   if not @players.update(name, player => { player.points += points }) {
     panic("only players who have joined make moves")
   }
-}
-
-// ## Building
-
-// How many failures a change to the gates has fixed, and what its builder has earned by that.
-pub data Fixes { count: Size = 0, points: Points = 0 }
-
-// What a builder's move has done to the fountain.
-pub data Progress {
-  wrong_before: Size,
-  wrong_after: Size,
-  fixes: Fixes,
-  paid_before: Size,  // How many of the fixed failures had already paid this builder for a fix.
-}
-
-pub fn Fountain.build(edit self, builder: Name, link: Link) -> Progress {
-  claim if succeeds { @has_paid_for_fixes(builder, result, old self) }
-  claim if succeeds { @has_recorded_fixes(builder, old self) }
-  claim @has_same_turn(old self)
-
-  // The gate is the builder's, and building it wears no other.
-  claim succeeds == (old @gates).has_room_for(link)
-  claim if succeeds {
-    @gates.all == old @gates.all + [gates.Gate { link, builder }]
-  }
-
-  wrong_before = @count_wrong()
-  @gates.build(link, builder)
-  progress = @finish_rebuilding(builder, wrong_before)
-  @news.tell(:built(builder, link, progress.fixes))
-  progress
-}
-
-pub fn Fountain.remove(edit self, builder: Name, link: Link) -> Progress {
-  claim if succeeds { @has_paid_for_fixes(builder, result, old self) }
-  claim if succeeds { @has_recorded_fixes(builder, old self) }
-  claim @has_same_turn(old self)
-
-  // Only the player's own gate or an idle one can go, and the rest are left as they were.
-  claim succeeds
-    == ((old @gates).at(link) is some(gate) and (gate.builder == builder or gate.is_idle()))
-  claim every other: Link {
-    @gates.at(other) == if succeeds and other == link { none } else { (old @gates).at(other) }
-  }
-
-  wrong_before = @count_wrong()
-  @gates.remove(link, builder)
-  progress = @finish_rebuilding(builder, wrong_before)
-  @news.tell(:removed(builder, link, progress.fixes))
-  progress
-}
-
-// The gate stays in place, so there's nothing to fix or pay.
-pub fn Fountain.renew(edit self, player: Name, link: Link) -> Renewal {
-  // Any gate with ten swaps left or fewer can be renewed, and no other can.
-  claim succeeds == ((old @gates).at(link) is some(gate) and gate.swaps_left <= 10)
-  claim if fails { identical(self, old self) }
-
-  // It's then as if the player had just built it, except that a builder keeps one that wasn't idle.
-  claim if succeeds {
-    (old @gates).at(link) is some(was)
-      and result.swaps_before == was.swaps_left
-      and @gates.at(link) == gates.Gate {
-        link,
-        builder: if was.builder is none or was.is_idle() { player } else { was.builder },
-        swaps_left: 50,
-        rows_since_swap: 0,
-      }
-  }
-
-  // The result names the gate's builder exactly when that isn't the player.
-  claim if succeeds {
-    @gates.at(link) is some(now)
-      and result.kept_by == if now.builder == player { none } else { now.builder }
-  }
-
-  // Nobody can use it to get hold of a builder's working gate, or to leave that open to removal.
-  claim every place: Link {
-    if (old @gates).at(place) is some(was) and was.builder is not none and not was.is_idle() {
-      @gates.at(place) is some(now) and now.builder == was.builder and not now.is_idle()
-    }
-  }
-
-  // Every row rises as it did, and no other gate, no failure and no score changes.
-  claim @gates.links() == (old @gates).links()
-  claim every other: Link {
-    if other != link { @gates.at(other) == (old @gates).at(other) }
-  }
-
-  claim identical(self, Fountain { ..old self, gates: @gates, news: @news })
-
-  renewal = @gates.renew(link, player)
-  @news.tell(:renewed(player, link))
-  renewal
-}
-
-// Whether the builder, and nobody else, has been paid the worth of each failure that was known
-// `before`, that the gates now get right, and that owed them for a fix.
-spec fn Fountain.has_paid_for_fixes(self, builder: Name, told: Progress, before: Fountain) -> Bool {
-  fixed = before.fixed_by(@gates.links())
-  fixes = told.fixes
-  fixes.count == fixed.size
-    and told.paid_before == fixed.count(((arrangement, _)) => {
-      before.fix_payments.row((builder, arrangement)) is not none
-    })
-    and fixes.points == fixed.sum(((arrangement, failure)) => {
-      if before.owes_for_fixing(builder, arrangement, failure) { failure.worth } else { 0 }
-    })
-    and @has_paid_only(builder, fixes.points, before)
-}
-
-// A fix earns if another player found the failure, and its arrangement hasn't paid for a fix by
-// this builder before.
-spec fn Fountain.owes_for_fixing(
-  self,
-  builder: Name,
-  arrangement: Arrangement,
-  failure: Failure,
-) -> Bool {
-  failure.finder != builder and @fix_payments.row((builder, arrangement)) is none
-}
-
-// Whether just the fixes that were paid for have gone on record. So nothing else uses up anyone's
-// payment for a fix or for a find.
-spec fn Fountain.has_recorded_fixes(self, builder: Name, before: Fountain) -> Bool {
-  earned = @score(builder) - before.score(builder)
-  identical(@payments, before.payments)
-    and @fix_payments.sum_change(before.fix_payments, amount_paid) == earned
-    and every name: Name {
-      every arrangement: Arrangement {
-        if name == builder
-            and before.failures.row(arrangement) is some(failure)
-            and failure.is_fixed_by(@gates.links())
-            and before.owes_for_fixing(builder, arrangement, failure) {
-          @fix_payments.row((name, arrangement)) == failure.worth
-        } else {
-          @fix_payments.row((name, arrangement)) == before.fix_payments.row((name, arrangement))
-        }
-      }
-    }
-}
-
-// Whether just those failures are still known that were known `before`, and that still go wrong.
-spec fn Fountain.has_closed_fixes(self, before: Fountain) -> Bool {
-  every arrangement: Arrangement {
-    @failures.row(arrangement) == if_unfixed(before.failures.row(arrangement), @gates.links())
-  }
-}
-
-// The known failures that these gates get right.
-spec fn Fountain.fixed_by(self, links: [Link]) -> [(Arrangement, Failure)] {
-  @failures.entries().filter(((_, failure)) => failure.is_fixed_by(links))
-}
-
-fn Fountain.finish_rebuilding(edit self, builder: Name, wrong_before: Size) -> Progress {
-  claim @has_paid_for_fixes(builder, result, old self)
-  claim @has_recorded_fixes(builder, old self)
-  claim result == Progress { ..(old self).forecast(builder, @gates), wrong_before }
-  claim @has_closed_fixes(old self)
-
-  fixed = @close_fixed_failures()
-  paid_before = @count_paid_before(builder, fixed)
-  fixes = Fixes { count: fixed.size, points: @pay_for_fixes(builder, fixed) }
-  Progress { wrong_before, wrong_after: @count_wrong(), fixes, paid_before }
-}
-
-fn Fountain.count_paid_before(self, builder: Name, fixed: [(Arrangement, Failure)]) -> Size {
-  fixed.count(((arrangement, _)) => @fix_payments.has((builder, arrangement)))
-}
-
-fn Fountain.owed_to(
-  self,
-  builder: Name,
-  fixed: [(Arrangement, Failure)],
-) -> List<(Arrangement, Failure)> {
-  fixed.filter(((arrangement, failure)) => {
-    failure.finder != builder and not @fix_payments.has((builder, arrangement))
-  })
-}
-
-// Returns the points paid. A builder's own failure earns nothing, and isn't recorded.
-fn Fountain.pay_for_fixes(edit self, builder: Name, fixed: [(Arrangement, Failure)]) -> Points {
-  owed = @owed_to(builder, fixed)
-  points = record_fixes(edit @fix_payments, builder, owed)
-  @pay(builder, points)
-  points
-}
-
-// Returns the total that has gone on record.
-fn record_fixes(
-  edit record: store.Table<(Name, Arrangement), Points>,
-  builder: Name,
-  owed: [(Arrangement, Failure)],
-) -> Points {
-  claim result == owed.sum(entry => entry.1.worth)
-  claim record.sum_change(old record, amount_paid) == result
-  claim every entry in owed { record.row((builder, entry.0)) == entry.1.worth }
-  claim every key: (Name, Arrangement) {
-    record.row(key) == (old record).row(key)
-      or ((old record).row(key) is none
-        and key.0 == builder
-        and owed.any(entry => entry.0 == key.1))
-  }
-
-  for done, (arrangement, failure) in owed {
-    invariant record.sum_change(old record, amount_paid) == owed[..done].sum(entry => entry.1.worth)
-
-    record.insert((builder, arrangement), failure.worth)
-  }
-
-  owed.sum(entry => entry.1.worth)
-}
-
-// Call this whenever a gate has come or gone. It returns the failures that now come out in order.
-fn Fountain.close_fixed_failures(edit self) -> List<(Arrangement, Failure)> {
-  // A failure stays known exactly as long as the gates get it wrong.
-  claim every arrangement: Arrangement {
-    @failures.row(arrangement) == if_unfixed((old @failures).row(arrangement), @gates.links())
-  }
-
-  claim result == (old self).fixed_by(@gates.links())
-
-  links = @gates.links()
-  var fixed = List<(Arrangement, Failure)>()
-  for (arrangement, failure) in @failures.all().to_list() {
-    if failure.is_fixed_by(links) {
-      @failures.remove(arrangement)
-      fixed.push((arrangement, failure))
-    }
-  }
-
-  fixed
-}
-
-spec fn if_unfixed(known: Failure?, links: [Link]) -> Failure? {
-  if known is some(failure) and not failure.is_fixed_by(links) { known } else { none }
-}
-
-pub fn Fountain.count_wrong(self) -> Size { arrangements.count_wrong(@gates.links()) }
-
-// ## Plans
-
-// What this builder's next move would do, if it left these gates.
-pub fn Fountain.forecast(self, builder: Name, planned: Gates) -> Progress {
-  links = planned.links()
-  fixed = @failures.all().to_list().filter(((_, failure)) => failure.is_fixed_by(links))
-  points = @owed_to(builder, fixed).sum(entry => entry.1.worth)
-  Progress {
-    wrong_before: @count_wrong(),
-    wrong_after: arrangements.count_wrong(links),
-    fixes: Fixes { count: fixed.size, points },
-    paid_before: @count_paid_before(builder, fixed),
-  }
-}
-
-// Makes every step, or none. Only the final gates are ever put in place.
-pub fn Fountain.commit(edit self, builder: Name, plan: Plan) -> Progress {
-  // It's made whole if each step would be allowed in its turn, and otherwise nothing changes.
-  claim succeeds == plans.can_make_all(plan.steps, (old @gates).all, builder)
-  claim if succeeds {
-    @gates.all == plans.left_by(plan.steps, (old @gates).all, builder)
-  }
-
-  claim if fails { identical(self, old self) }
-
-  // Only the final gates decide which failures are fixed, and they pay as for a build.
-  claim if succeeds { @has_closed_fixes(old self) }
-  claim if succeeds { @has_paid_for_fixes(builder, result, old self) }
-  claim if succeeds { @has_recorded_fixes(builder, old self) }
-  claim @has_same_turn(old self)
-
-  // It sorts, fixes and pays exactly what the forecast for those gates said.
-  claim if succeeds { result == (old self).forecast(builder, @gates) }
-  claim if succeeds { result.wrong_after == @count_wrong() }
-
-  wrong_before = @count_wrong()
-  @gates = plan.applied_to(@gates, builder)
-  progress = @finish_rebuilding(builder, wrong_before)
-  @news.tell(:committed(builder, plan.steps, progress.fixes))
-  progress
 }
 
 // ## Challenges

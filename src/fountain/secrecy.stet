@@ -1,7 +1,7 @@
 // Proves that what a visitor is shown doesn't depend on anyone's key. Nothing calls this code.
 part of fountain
 
-import ./reports
+import ../reports
 
 type Replay = shown(Text) | refused(Refusal)
 
