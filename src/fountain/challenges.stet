@@ -27,10 +27,8 @@ pub fn Fountain.challenge(edit self, challenger: Name, row: Row) -> Judgment {
     points > 0 and points == worth and @has_paid_only(challenger, points, old self)
   }
 
+  // Otherwise nobody earns anything, as for a known failure or a row that comes out in order.
   claim if result.verdict is not :found(_) { identical(@players, old @players) }
-
-  // An already known failure earns nothing, for anyone, and nor does a row that comes out in order.
-  claim if held or was_known { identical(@players, old @players) }
 
   // A payment goes on record, and nothing else does.
   claim if result.verdict is :found(points) {

@@ -106,10 +106,7 @@ fn Fountain.finish_rebuilding(edit self, builder: Name, wrong_before: Size) -> P
 // Call this whenever a gate has come or gone. It returns the failures that now come out in order.
 fn Fountain.close_fixed_failures(edit self) -> List<(Arrangement, Failure)> {
   // A failure stays known exactly as long as the gates get it wrong.
-  claim every arrangement: Arrangement {
-    @failures.row(arrangement) == if_unfixed((old @failures).row(arrangement), @gates.links())
-  }
-
+  claim @has_closed_fixes(old self)
   claim result == (old self).fixed_by(@gates.links())
 
   links = @gates.links()
