@@ -1,4 +1,5 @@
 import ./bulletins
+import ./news { events_since }
 
 // ## The rules on every change
 // These tests break each rule on purpose, which the moves never do.
@@ -104,7 +105,7 @@ test "a failure is fixed when the gate that caused it wears out" {
 
   _ = state.challenge("bo", [2, 1, 3, 4, 5, 6])
   expect state.failures.size() == 0 and state.points("ann") == 0
-  expect state.news.since(state.news.count - 2)
+  expect events_since(state.news, state.news.count - 2)
     == [:wore_out(Link { height: 1, left: 0, right: 1 }), :fixed_by_wear(1)]
 }
 
@@ -179,7 +180,7 @@ test "points from before fixes were recorded are kept, and don't count as paymen
 fn Fountain.returned_at_beat(edit self) -> Arrangement? {
   seen = @news.count
   @beat([1, 2, 3, 4, 5, 6])
-  if @news.since(seen)[0] is :returned(row, _) { arrangements.of(row) } else { none }
+  if events_since(@news, seen)[0] is :returned(row, _) { arrangements.of(row) } else { none }
 }
 
 test "failures take turns at every other beat, until they're fixed" {
@@ -265,7 +266,7 @@ test "a failure whose equal numbers now hide it is shown and returns without the
   expect (now else "").contains("surface   5   1   2   3   4   6   OUT OF ORDER")
 
   state.beat([1, 2, 3, 4, 5, 6])
-  expect state.news.since(state.news.count - 1)
+  expect events_since(state.news, state.news.count - 1)
     == [:returned([6, 1, 2, 3, 4, 5], state.gates.links())]
 }
 

@@ -2,7 +2,7 @@
 // rules in words and calls none of the game's code.
 import random
 import ./fountain { Fountain, Verdict }
-import ./news { Event }
+import ./news { Event, events_since }
 import ./plans { Plan }
 import ./tubes { Link, Row }
 
@@ -234,7 +234,7 @@ fn take_step(edit state: Fountain, edit model: Model, step: Step) {
     :challenge(who, row) => {
       seen = state.news.count
       expect state.challenge(who.name, row).verdict == model.judge(who.name, row)
-      expect state.news.since(seen + 1) == model.wear(row, is_fresh: false)
+      expect events_since(state.news, seen + 1) == model.wear(row, is_fresh: false)
     }
     :challenge_favorite(who, favorite) =>
       take_step(edit state, edit model, :challenge(who, favorite.row))
@@ -253,7 +253,7 @@ fn renew_gate(edit state: Fountain, edit model: Model, who: Who, from_most_worn:
     expect renewal.swaps_before == swaps_before
     holder = model.gates[index].builder else panic("a renewed gate is someone's")
     expect "{renewal.kept_by else ""}" == if holder == who.name { "" } else { holder }
-    expect state.news.since(seen) == [:renewed(who.name, link)]
+    expect events_since(state.news, seen) == [:renewed(who.name, link)]
   } else {
     expect state.renew(who.name, link) fails :not_worn
     expect state.news.count == seen
@@ -290,11 +290,11 @@ fn take_beat(edit state: Fountain, edit model: Model, fresh: Row) {
   links = model.gates.map(gate => gate.link)
   state.beat(fresh)
   if model.take_turn() is some(row) {
-    expect state.news.since(seen)[0] == :returned(row, links)
-    expect state.news.since(seen + 1) == model.wear(row, is_fresh: false)
+    expect events_since(state.news, seen)[0] == :returned(row, links)
+    expect events_since(state.news, seen + 1) == model.wear(row, is_fresh: false)
   } else {
-    expect state.news.since(seen)[0] == :rose(fresh, links)
-    expect state.news.since(seen + 1) == model.wear(fresh, is_fresh: true)
+    expect events_since(state.news, seen)[0] == :rose(fresh, links)
+    expect events_since(state.news, seen + 1) == model.wear(fresh, is_fresh: true)
   }
 }
 

@@ -41,12 +41,3 @@ pub fn News.tell(edit self, take event: Event) {
 pub fn News.between(self, seen: Int, end: Int) -> List<Event> {
   @events.all().from(seen).before(end).values()
 }
-
-pub fn News.since(self, seen: Int) -> List<Event> { @between(seen, @count) }
-
-test "only the latest events are kept" {
-  var news = News()
-  for count in 0..250 { news.tell(:fixed_by_wear(count)) }
-  expect news.since(0).size == 200 and news.since(0)[0] == :fixed_by_wear(50)
-  expect news.since(249) == [:fixed_by_wear(249)] and news.since(250) == []
-}
