@@ -203,7 +203,7 @@ test "failures take turns at every other beat, until they're fixed" {
   for _ in 0..3 { expect state.returned_at_beat() is none }
 }
 
-// Runs a failure's beat and the fresh row's after it, and returns that failure's number.
+// Runs a failure's beat and the random row's after it, and returns that failure's number.
 fn Fountain.next_return(edit self) -> Int {
   arrangement = @returned_at_beat() else panic("no failure returned")
   expect @returned_at_beat() is none

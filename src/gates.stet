@@ -12,9 +12,14 @@ pub type SwapsLeft = Int where 1 <= it <= swaps_per_gate
 
 pub data Gate {
   link: Link,
-  builder: Name?,  // This is none for the gates that the fountain starts with.
+
+  // Whoever built it, or last took it over by renewing it. A starting gate has none until then.
+  builder: Name?,
+
   swaps_left: SwapsLeft = swaps_per_gate,
-  rows_since_swap: Int = 0,  // Only the fountain's fresh rows are counted.
+
+  // The random rows since it was built, or since its last swap or renewal.
+  rows_since_swap: Int = 0,
 }
 
 pub fn Gate.is_idle(self) -> Bool {
@@ -25,7 +30,7 @@ pub fn Gate.is_idle(self) -> Bool {
 
 // Players choose the rows of challenges, and so those of failures too. If those counted toward
 // idleness, anyone could make a good gate look idle and then remove it.
-pub type Source = fresh | chosen
+pub type Source = random | chosen
 
 pub type Gates { pub readonly all: List<Gate> = [] }
   // No tube belongs to two gates at the same height.
@@ -135,9 +140,9 @@ spec fn is_left_by_row(was: Gate, now: Gate?, has_swapped: Bool, source: Source)
     return gate.swaps_left == was.swaps_left - 1 and gate.rows_since_swap == 0
   }
 
-  // Otherwise it doesn't wear, and only a fresh row brings it closer to being idle.
+  // Otherwise it doesn't wear, and only a random row brings it closer to being idle.
   gate.swaps_left == was.swaps_left
-    and gate.rows_since_swap == was.rows_since_swap + (if source is :fresh { 1 } else { 0 })
+    and gate.rows_since_swap == was.rows_since_swap + (if source is :random { 1 } else { 0 })
 }
 
 // Returns the gate as a row leaves it, or none if that has worn it out.
@@ -149,7 +154,7 @@ fn Gate.after_row(self, has_swapped: Bool, source: Source) -> Gate? {
   }
 
   match source {
-    :fresh => Gate { ..self, rows_since_swap: @rows_since_swap + 1 }
+    :random => Gate { ..self, rows_since_swap: @rows_since_swap + 1 }
     :chosen => self
   }
 }

@@ -44,16 +44,16 @@ test "a gate wears only when it swaps, and is gone after its fiftieth swap" {
   expect gates.all == [Gate { link: link(2, 0, 1), builder: "ann", swaps_left: 50 }]
 }
 
-test "anyone may remove a gate once twenty fresh rows have passed it without a swap" {
+test "anyone may remove a gate once twenty random rows have passed it without a swap" {
   var gates = Gates {}
   gates.build(link(1, 0, 1), "ann")
-  for _ in 0..19 { _ = gates.wear([1, 2, 3, 4, 5, 6], :fresh) }
+  for _ in 0..19 { _ = gates.wear([1, 2, 3, 4, 5, 6], :random) }
   for _ in 0..99 { _ = gates.wear([1, 2, 3, 4, 5, 6], :chosen) }
   expect gates.remove(link(1, 0, 1), "bo") fails :not_yours
 
-  _ = gates.wear([1, 2, 3, 4, 5, 6], :fresh)
+  _ = gates.wear([1, 2, 3, 4, 5, 6], :random)
   var used_again = copy gates
-  _ = used_again.wear([2, 1, 3, 4, 5, 6], each(:fresh, :chosen))
+  _ = used_again.wear([2, 1, 3, 4, 5, 6], each(:random, :chosen))
   expect used_again.remove(link(1, 0, 1), "bo") fails :not_yours
 
   gates.remove(link(1, 0, 1), "bo")

@@ -127,17 +127,17 @@ fn Model.renew(edit self, name: Str, index: Int) -> Int? {
 }
 
 // Returns the news of what the row did to the gates.
-fn Model.wear(edit self, row: Row, is_fresh: Bool) -> List<Event> {
+fn Model.wear(edit self, row: Row, is_random: Bool) -> List<Event> {
   swapped = @rise(row).1
   var events = List<Event>()
   for edit gate in @gates {
-    if is_fresh { gate.unused_rows += 1 }
+    if is_random { gate.unused_rows += 1 }
     if swapped.has(gate.link) {
       gate.swaps += 1
       gate.unused_rows = 0
     }
 
-    if is_fresh and gate.unused_rows == 20 { events.push(:went_idle(gate.link)) }
+    if is_random and gate.unused_rows == 20 { events.push(:went_idle(gate.link)) }
   }
 
   for gate in @gates.filter(gate => gate.swaps == 50) { events.push(:wore_out(gate.link)) }
@@ -163,7 +163,7 @@ fn Model.judge(edit self, name: Str, row: Row) -> Verdict {
   :found(worth)
 }
 
-// Returns the failure that comes back at this beat, if it isn't the turn of a fresh row.
+// Returns the failure that comes back at this beat, if it isn't the turn of a random row.
 fn Model.take_turn(edit self) -> Row? {
   @has_just_returned = not @has_just_returned and not @known.is_empty()
   if not @has_just_returned { return none }
@@ -190,7 +190,7 @@ type Step =
   | remove(Who, from_newest: u8)
   | renew(Who, from_most_worn: u8)
   | plan(Who, plans.Step)
-  | plan_renewal(Who, from_newest: u8)
+  | plan_replacement(Who, from_newest: u8)
   | commit(Who)
   | challenge(Who, Row)
   | challenge_favorite(Who, Favorite)
@@ -224,7 +224,7 @@ fn take_step(edit state: Fountain, edit model: Model, step: Step) {
     }
     :renew(who, from_most_worn) => renew_gate(edit state, edit model, who, from_most_worn)
     :plan(who, next) => add_to_plan(state, edit model, who, next)
-    :plan_renewal(who, from_newest) => {
+    :plan_replacement(who, from_newest) => {
       if model.gates.is_empty() { return }
       link = model.gates[model.gates.size - 1 - Int(from_newest) % model.gates.size].link
       add_to_plan(state, edit model, who, :remove(link))
@@ -234,11 +234,13 @@ fn take_step(edit state: Fountain, edit model: Model, step: Step) {
     :challenge(who, row) => {
       seen = state.news.count
       expect state.challenge(who.name, row).verdict == model.judge(who.name, row)
-      expect events_since(state.news, seen + 1) == model.wear(row, is_fresh: false)
+      expect events_since(state.news, seen + 1) == model.wear(row, is_random: false)
     }
     :challenge_favorite(who, favorite) =>
       take_step(edit state, edit model, :challenge(who, favorite.row))
-    :beats(fresh, repeats) => for _ in 0..repeats { take_beat(edit state, edit model, fresh) }
+    :beats(random_row, repeats) => for _ in 0..repeats {
+      take_beat(edit state, edit model, random_row)
+    }
   }
 }
 
@@ -285,16 +287,16 @@ fn commit_plan(edit state: Fountain, edit model: Model, who: Who) {
   expect forecast.fixes.points == model.points.values().sum() - before.points.values().sum()
 }
 
-fn take_beat(edit state: Fountain, edit model: Model, fresh: Row) {
+fn take_beat(edit state: Fountain, edit model: Model, random_row: Row) {
   seen = state.news.count
   links = model.gates.map(gate => gate.link)
-  state.beat(fresh)
+  state.beat(random_row)
   if model.take_turn() is some(row) {
     expect events_since(state.news, seen)[0] == :returned(row, links)
-    expect events_since(state.news, seen + 1) == model.wear(row, is_fresh: false)
+    expect events_since(state.news, seen + 1) == model.wear(row, is_random: false)
   } else {
-    expect events_since(state.news, seen)[0] == :rose(fresh, links)
-    expect events_since(state.news, seen + 1) == model.wear(fresh, is_fresh: true)
+    expect events_since(state.news, seen)[0] == :rose(random_row, links)
+    expect events_since(state.news, seen + 1) == model.wear(random_row, is_random: true)
   }
 }
 
@@ -348,7 +350,7 @@ fn random_step_with_plans(edit rng: random.Rng) -> Step {
   match rng.below(12) {
     0 | 1 => :plan(who, :build(gaps[rng.below(2)]))
     2 => :plan(who, :remove(gaps[rng.below(2)]))
-    3 => :plan_renewal(who, u8(rng.below(12)))
+    3 => :plan_replacement(who, u8(rng.below(12)))
     4 | 5 => :commit(who)
     else => random_step(edit rng)
   }

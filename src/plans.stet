@@ -57,12 +57,12 @@ fn make(edit planned: Gates, step: Step, builder: Name) {
   }
 }
 
-// Returns the gates as they would be if the builder made each step in turn.
+// Returns the gates as they would be if the builder made the steps one by one.
 pub fn Plan.applied_to(self, present: Gates, builder: Name) -> Gates {
   claim succeeds == can_make_all(@steps, present.all, builder)
   claim if succeeds { result.all == left_by(@steps, present.all, builder) }
 
-  // No plan can take out, renew or take over a gate that's someone else's and isn't idle.
+  // No plan can take out, replace or take over a gate that's someone else's and isn't idle.
   claim if succeeds {
     every gate in present.all {
       gate.builder == builder or gate.is_idle() or result.all.has(gate)

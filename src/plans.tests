@@ -29,11 +29,11 @@ test "a drop can block later steps, and the first of them is named" {
   expect plan.drop(each(Int.min_value(), 0, 3)) fails :no_such_step
 }
 
-test "another builder's idle gate can be renewed as mine, unless it swaps first" {
+test "another builder's idle gate can be replaced by one of mine, unless it swaps first" {
   var present = Gates()
   present.build(left_pair, "bo")
-  _ = present.wear([2, 1, 3, 4, 5, 6], :fresh)
-  for _ in 0..20 { _ = present.wear([1, 2, 3, 4, 5, 6], :fresh) }
+  _ = present.wear([2, 1, 3, 4, 5, 6], :random)
+  for _ in 0..20 { _ = present.wear([1, 2, 3, 4, 5, 6], :random) }
   plan = anns_plan([:remove(left_pair), :build(left_pair)], present)
   expect plan.applied_to(present, "ann").all
     == [gates.Gate { link: left_pair, builder: "ann", swaps_left: 50, rows_since_swap: 0 }]

@@ -16,8 +16,8 @@ pub fn run(beat: Duration) {
 
   while tasks.sleep(beat) is :woke {
     if Rests.is_resting() { continue }
-    fresh = random_row()
-    save(state => state.beat(fresh)) catch e {
+    row = random_row()
+    save(state => state.beat(row)) catch e {
       Log.line("can't save a beat: {e}")
 
       // A row that may have been saved has to count.
@@ -36,7 +36,7 @@ fn random_row() -> Row {
 }
 
 // Rows with little variety would leave useful gates idle, and so open to removal.
-test "fresh rows have every number in every tube, and every arrangement" {
+test "random rows have every number in every tube, and every arrangement" {
   rows = List.filled_by(20_000, _ => random_row())
   expect Set.of(rows.map(row => arrangements.of(row))).size == 720
   for tube in 0..tubes.tube_count { expect Set.of(rows.map(row => row[tube])).size == 100 }

@@ -1,9 +1,9 @@
 // The fountain's own rows, and the order in which failures return.
 part of fountain
 
-// Releases a known failure at every other beat, and `fresh` at the rest. Neither earns points, and
-// a fresh row that fails is left for a challenger to find.
-pub fn Fountain.beat(edit self, fresh: Row) {
+// Releases a known failure at every other beat, and `random_row` at the others. Neither earns
+// points, and a random row that fails is left for a challenger to find.
+pub fn Fountain.beat(edit self, random_row: Row) {
   // Nobody is paid for a beat, or for a failure that its wear happens to fix.
   claim identical(@players, old @players) and identical(@payments, old @payments)
   claim identical(@fix_payments, old @fix_payments)
@@ -12,13 +12,13 @@ pub fn Fountain.beat(edit self, fresh: Row) {
   spec is_return = old @is_failures_turn and (old @failures).size() > 0
   claim @is_failures_turn == not is_return
 
-  // It's the first in line, and it counts as a chosen row. Only the fresh row counts as fresh.
+  // It's the first in line, and it counts as a chosen row. Otherwise the random row rises.
   claim if is_return {
     (old self).is_first_in_line(@last_returned)
       and (old @failures).row(@last_returned) is some(failure)
       and @gates.follow(old @gates, failure.row_for((old @gates).links()), :chosen)
   } else {
-    @last_returned == old @last_returned and @gates.follow(old @gates, fresh, :fresh)
+    @last_returned == old @last_returned and @gates.follow(old @gates, random_row, :random)
   }
 
   // Nothing returns twice while another failure waits. The one that returns goes behind every
@@ -44,8 +44,8 @@ pub fn Fountain.beat(edit self, fresh: Row) {
     @wear_gates(row, :chosen)
   } else {
     @is_failures_turn = true
-    @news.tell(:rose(fresh, @gates.links()))
-    @wear_gates(fresh, :fresh)
+    @news.tell(:rose(random_row, @gates.links()))
+    @wear_gates(random_row, :random)
   }
 }
 

@@ -40,7 +40,7 @@ pub fn Fountain.remove(edit self, builder: Name, link: Link) -> Progress {
 
 // Makes every step, or none. Only the final gates are ever put in place.
 pub fn Fountain.commit(edit self, builder: Name, plan: Plan) -> Progress {
-  // It's made whole if each step would be allowed in its turn, and otherwise nothing changes.
+  // It's made whole if each step would be allowed after those before it. If not, nothing changes.
   claim succeeds == plans.can_make_all(plan.steps, (old @gates).all, builder)
   claim if succeeds {
     @gates.all == plans.left_by(plan.steps, (old @gates).all, builder)

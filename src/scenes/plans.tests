@@ -180,7 +180,7 @@ test "a trial counts as a challenge, unless there's no plan to try" {
 
 // ## Committing
 
-test "a commit fixes failures, renews a gate, and doesn't pay twice for an arrangement" {
+test "a commit fixes failures, replaces a gate, and doesn't pay twice for an arrangement" {
   with_server(() => {
     ann_returns = find_two_failures()
     plan("ann", ["build 1 d b", "build 3 c f"])
@@ -191,7 +191,7 @@ test "a commit fixes failures, renews a gate, and doesn't pay twice for an arran
     expect listen("bo") == ["* ann built 1 B D, built 3 C F, and fixed 2 failures for 4 points."]
     expect send("ann", "commit") == empty_plan
 
-    // Removing and building a gate renews it, and no other.
+    // Removing and building a gate replaces it with a new one, and no other.
     _ = challenge("bo", "1 6 2 3 4 5")
     expect send("bo", "look").contains("1 B D  49 swaps left  by ann")
     expect exchange("ann", "plan remove 1 b d\nplan build 1 b d\ncommit\n") == [
@@ -320,7 +320,7 @@ test "a plan that only becomes blocked while its commit is being made counts in 
   })
 }
 
-test "no challenge gets in while a gate is renewed" {
+test "no challenge gets in while a commit replaces a gate" {
   with_server(() => {
     for name in ["ann", "bo"] { _ = join(name) }
     _ = send("ann", "build 1 b d")
