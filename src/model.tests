@@ -3,8 +3,10 @@
 import random
 import ./fountain { Fountain, Verdict }
 import ./news { Event, events_since }
-import ./plans { Plan }
+import ./plans { Plan, Step }
 import ./tubes { Link, Row }
+
+// ## The model
 
 data ModelGate { link: Link, builder: Text?, swaps: Int = 0, unused_rows: Int = 0 }
 data Known { row: Row, finder: Text, worth: Int }
@@ -98,7 +100,7 @@ fn Model.take_out(edit self, name: Str, index: Int) -> Bool {
 }
 
 // A build or a removal is a move with one step. Only a move's final gates fix anything.
-fn Model.rebuild(edit self, name: Str, steps: [plans.Step]) -> Bool {
+fn Model.rebuild(edit self, name: Str, steps: [Step]) -> Bool {
   before = copy @gates
   for step in steps {
     is_made = match step {
@@ -173,10 +175,12 @@ fn Model.take_turn(edit self) -> Row? {
   if @gets_wrong(row) { row } else { untied(row) }
 }
 
+// ## Playing the same game on both
+
 type Who = ann | bo | cy
 type Repeats = Int where 1 <= it <= 60
 
-// With so few rows, steps often meet the same failure.
+// With so few rows, challenges often meet the same failure.
 table Favorite | row: Row {
   high_second  | [1, 6, 2, 3, 4, 5]
   renumbered   | [0, 9, 0, 3, 3, 7]
@@ -184,64 +188,62 @@ table Favorite | row: Row {
   backward     | [6, 5, 4, 3, 2, 1]
 }
 
-type Step =
+// With a gate in each of these places, a new fountain would sort every row.
+const gaps = [Link { height: 1, left: 1, right: 3 }, Link { height: 3, left: 2, right: 5 }]
+
+type Action =
   | build(Who, Link)
-  | plug_the_gap(Who)
+  | fill_first_gap(Who)
   | remove(Who, from_newest: u8)
   | renew(Who, from_most_worn: u8)
-  | plan(Who, plans.Step)
+  | plan(Who, Step)
   | plan_replacement(Who, from_newest: u8)
   | commit(Who)
   | challenge(Who, Row)
   | challenge_favorite(Who, Favorite)
   | beats(Row, Repeats)
 
-fn take_step(edit state: Fountain, edit model: Model, step: Step) {
-  match step {
-    :build(who, link) => {
-      was_built = {
-        _ = state.build(who.name, link)
-        true
-      } catch _ {
-        false
-      }
-
-      expect was_built == model.rebuild(who.name, [:build(link)])
-    }
-    :plug_the_gap(who) =>
-      take_step(edit state, edit model, :build(who, Link { height: 1, left: 1, right: 3 }))
+fn act(edit state: Fountain, edit model: Model, action: Action) {
+  match action {
+    :build(who, link) => make_step(edit state, edit model, who, :build(link))
+    :fill_first_gap(who) => make_step(edit state, edit model, who, :build(gaps[0]))
     :remove(who, from_newest) => {
-      if model.gates.is_empty() { return }
-      index = model.gates.size - 1 - Int(from_newest) % model.gates.size
-      was_removed = {
-        _ = state.remove(who.name, model.gates[index].link)
-        true
-      } catch _ {
-        false
-      }
-
-      expect was_removed == model.rebuild(who.name, [:remove(model.gates[index].link)])
+      link = pick_gate(model, from_newest) else return
+      make_step(edit state, edit model, who, :remove(link))
     }
     :renew(who, from_most_worn) => renew_gate(edit state, edit model, who, from_most_worn)
-    :plan(who, next) => add_to_plan(state, edit model, who, next)
+    :plan(who, step) => add_to_plan(state, edit model, who, step)
     :plan_replacement(who, from_newest) => {
-      if model.gates.is_empty() { return }
-      link = model.gates[model.gates.size - 1 - Int(from_newest) % model.gates.size].link
+      link = pick_gate(model, from_newest) else return
       add_to_plan(state, edit model, who, :remove(link))
       add_to_plan(state, edit model, who, :build(link))
     }
     :commit(who) => commit_plan(edit state, edit model, who)
-    :challenge(who, row) => {
-      seen = state.news.count
-      expect state.challenge(who.name, row).verdict == model.judge(who.name, row)
-      expect events_since(state.news, seen + 1) == model.wear(row, is_random: false)
-    }
-    :challenge_favorite(who, favorite) =>
-      take_step(edit state, edit model, :challenge(who, favorite.row))
-    :beats(random_row, repeats) => for _ in 0..repeats {
-      take_beat(edit state, edit model, random_row)
-    }
+    :challenge(who, row) => release(edit state, edit model, who, row)
+    :challenge_favorite(who, favorite) => release(edit state, edit model, who, favorite.row)
+    :beats(row, repeats) => for _ in 0..repeats { take_beat(edit state, edit model, row) }
   }
+}
+
+fn pick_gate(model: Model, from_newest: u8) -> Link? {
+  if model.gates.is_empty() { return none }
+  model.gates[model.gates.size - 1 - Int(from_newest) % model.gates.size].link
+}
+
+// Builds or removes a gate, as a move of its own.
+fn make_step(edit state: Fountain, edit model: Model, who: Who, step: Step) {
+  was_made = {
+    _ = match step {
+      :build(link) => state.build(who.name, link)
+      :remove(link) => state.remove(who.name, link)
+    }
+
+    true
+  } catch _ {
+    false
+  }
+
+  expect was_made == model.rebuild(who.name, [step])
 }
 
 fn renew_gate(edit state: Fountain, edit model: Model, who: Who, from_most_worn: u8) {
@@ -262,7 +264,7 @@ fn renew_gate(edit state: Fountain, edit model: Model, who: Who, from_most_worn:
   }
 }
 
-fn add_to_plan(state: Fountain, edit model: Model, who: Who, step: plans.Step) {
+fn add_to_plan(state: Fountain, edit model: Model, who: Who, step: Step) {
   var trial = copy model
   edit plan = model.plans.get_or_insert(who.name, Plan())
   is_allowed = plan.steps.size < 24 and trial.rebuild(who.name, plan.steps + [step])
@@ -287,6 +289,12 @@ fn commit_plan(edit state: Fountain, edit model: Model, who: Who) {
   expect forecast.fixes.points == model.points.values().sum() - before.points.values().sum()
 }
 
+fn release(edit state: Fountain, edit model: Model, who: Who, row: Row) {
+  seen = state.news.count
+  expect state.challenge(who.name, row).verdict == model.judge(who.name, row)
+  expect events_since(state.news, seen + 1) == model.wear(row, is_random: false)
+}
+
 fn take_beat(edit state: Fountain, edit model: Model, random_row: Row) {
   seen = state.news.count
   links = model.gates.map(gate => gate.link)
@@ -300,13 +308,13 @@ fn take_beat(edit state: Fountain, edit model: Model, random_row: Row) {
   }
 }
 
-fn play(steps: [Step]) {
+fn play(actions: [Action]) {
   var state = Fountain()
   var model = Model { gates: state.gates.links().map(link => ModelGate { link, builder: none }) }
   for who in Who.all { state.sign_up(who.name, [0; 32]) }
 
-  for step in steps {
-    take_step(edit state, edit model, step)
+  for action in actions {
+    act(edit state, edit model, action)
     expect state.gates.all.map(gate => (gate.link, Int(gate.swaps_left), gate.is_idle()))
       == model.gates.map(gate => (gate.link, 50 - gate.swaps, gate.unused_rows >= 20))
     expect state.gates.all.map(gate => "{gate.builder else ""}")
@@ -319,56 +327,68 @@ fn play(steps: [Step]) {
   }
 }
 
-test "the fountain agrees with a plain model" (steps: List<Step>) { play(steps) }
+test "the fountain agrees with a plain model" (actions: List<Action>) { play(actions) }
 
+// ## Long games
 // Generated games are short, and seldom get as far as a failure that's found, fixed and found
 // again.
-test "the fountain agrees with a plain model through long games" {
-  var rng = random.new(each(0..30))
-  play(List.filled_by(200, _ => random_step(edit rng)))
+
+// How often each kind of action is drawn, in each of the three mixes. Other moves and beats fall
+// between a plan's steps and its commit.
+table Kind           | basic: Size | with_plans: Size | with_renewals: Size {
+  build              | 3           | 3                | 3
+  fill_first_gap     | 6           | 6                | 6
+  remove             | 6           | 6                | 6
+  challenge          | 3           | 3                | 3
+  challenge_favorite | 9           | 9                | 9
+  beats              | 3           | 3                | 3
+  plan_build         | 0           | 10               | 10
+  plan_remove        | 0           | 5                | 5
+  plan_replacement   | 0           | 5                | 5
+  commit             | 0           | 10               | 10
+  renew              | 0           | 0                | 20
 }
 
-test "the fountain agrees with a plain model through long games with plans" {
-  var rng = random.new(each(0..20))
-  play(List.filled_by(300, _ => random_step_with_plans(edit rng)))
+fn random_game(seed: Int, length: Size, weight: fn(Kind) -> Size) -> List<Action> {
+  var rng = random.new(seed)
+  deck = Kind.all.flat_map(kind => List.filled(weight(kind), kind))
+  List.filled_by(length, _ => {
+    kind = deck[rng.below(deck.size)]
+    random_action(edit rng, kind)
+  })
 }
 
-test "the fountain agrees with a plain model through long games with renewals" {
-  var rng = random.new(each(0..20))
-  play(List.filled_by(400, _ => random_step_with_renewals(edit rng)))
-}
-
-fn random_step_with_renewals(edit rng: random.Rng) -> Step {
-  who = Who.all[rng.below(Who.all.size)]
-  if rng.below(4) == 0 { :renew(who, u8(rng.below(3))) } else { random_step_with_plans(edit rng) }
-}
-
-// Other moves and beats fall between a plan's steps and its commit.
-fn random_step_with_plans(edit rng: random.Rng) -> Step {
-  who = Who.all[rng.below(Who.all.size)]
-  gaps = [Link { height: 1, left: 1, right: 3 }, Link { height: 3, left: 2, right: 5 }]
-  match rng.below(12) {
-    0 | 1 => :plan(who, :build(gaps[rng.below(2)]))
-    2 => :plan(who, :remove(gaps[rng.below(2)]))
-    3 => :plan_replacement(who, u8(rng.below(12)))
-    4 | 5 => :commit(who)
-    else => random_step(edit rng)
-  }
-}
-
-fn random_step(edit rng: random.Rng) -> Step {
+fn random_action(edit rng: random.Rng, kind: Kind) -> Action {
   who = Who.all[rng.below(Who.all.size)]
   left = rng.below(5)
   link = Link { height: 1 + rng.below(8), left, right: left + 1 + rng.below(5 - left) }
   var row: Row = [0; 6]
   for edit bubble in row { bubble = rng.below(9) }
 
-  match rng.below(10) {
-    0 => :build(who, link)
-    1 | 2 => :plug_the_gap(who)
-    3 | 4 => :remove(who, u8(rng.below(3)))
-    5 => :challenge(who, row)
-    6 => :beats(row, 1 + rng.below(20))
-    else => :challenge_favorite(who, Favorite.all[rng.below(4)])
+  match kind {
+    :build => :build(who, link)
+    :fill_first_gap => :fill_first_gap(who)
+    :remove => :remove(who, u8(rng.below(3)))
+    :challenge => :challenge(who, row)
+    :challenge_favorite => :challenge_favorite(who, Favorite.all[rng.below(4)])
+    :beats => :beats(row, 1 + rng.below(20))
+    :plan_build => :plan(who, :build(gaps[rng.below(2)]))
+    :plan_remove => :plan(who, :remove(gaps[rng.below(2)]))
+    :plan_replacement => :plan_replacement(who, u8(rng.below(12)))
+    :commit => :commit(who)
+    :renew => :renew(who, u8(rng.below(3)))
   }
+}
+
+test "the fountain agrees with a plain model through long games" {
+  play(random_game(each(0..30), 200, kind => kind.basic))
+}
+
+test "the fountain agrees with a plain model through long games with plans" {
+  play(random_game(each(0..20), 300, kind => kind.with_plans))
+}
+
+// It takes this many games for an idle gate to be renewed, both with a builder and without.
+test "the fountain agrees with a plain model through long games with renewals" {
+  play(random_game(each(0..60), 400, kind => kind.with_renewals))
 }
