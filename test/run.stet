@@ -1,8 +1,6 @@
-// Plays the largest game on the built server, over real sockets: every gate wears out, all 719
-// failures are found in front of a crowd, with a kill partway, a flood of clients asks for them,
-// and one builder fixes them all, and then all again for nothing. Another then fixes them all with
-// one commit of the longest plan, and a third tries to renew every gate of that full fountain.
-// Builders also race for one place, and at last the fountain rests in front of the crowd.
+// Plays the largest game on the built server, over real sockets. The scenes all play one saved
+// game, in the order that main gives. Each starts and stops its own servers, and says what it needs
+// of the game and what it leaves.
 // It's run in an empty folder, with the program's path in PROGRAM and a free port in PORT.
 import exec
 import net
@@ -24,6 +22,12 @@ const spare_gates = [
   "2 a f", "3 b e", "5 a f", "6 a b", "6 c d", "6 e f", "7 a f", "7 b c", "7 d e", "8 a b", "8 c d",
   "8 e f",
 ]
+
+// What `look` says of the game at the two stages that scenes begin from.
+const wrecked = "sorts 1 of the 720 arrangements, and has 719 failures to fix."
+const perfect = "sorts 720 of the 720 arrangements, and has 0 failures to fix."
+
+// ## Helpers
 
 fn port() -> net.Port { settings.port("PORT") else panic("PORT isn't set") }
 
@@ -67,6 +71,15 @@ fn must_contain(text: Str, wanted: Str) {
   if not text.contains(wanted) { panic("expected {wanted}, but got {text}") }
 }
 
+fn must_be(stage: Str) { must_contain(visit("look"), stage) }
+
+fn must_have_unworn_gates() {
+  picture = visit("look")
+  if picture.count("50 swaps left  by planner") != 24 {
+    panic("expected 24 unworn gates of the planner's, but got {picture}")
+  }
+}
+
 // A challenge for each arrangement of the six largest numbers.
 fn all_challenges() -> List<Text> {
   var lines: List<Text> = ["challenge"]
@@ -99,10 +112,49 @@ fn gather_watchers() -> List<net.Conn> {
   watchers
 }
 
+fn for_every_gate(verb: Str) -> Text { perfect_gates.map(gate => "{verb} {gate}").join("\n") }
+
+// The mender takes their gates out, and a new team finds every failure again, with a kill partway.
+// Returns the server that's left running.
+fn break_again(sign_in: Str, team: Str, challenges: [Text]) -> exec.Child {
+  first_server = start_server("1h")
+  must_be(perfect)
+  must_contain(visit("{sign_in}\n{for_every_gate("remove")}\nlook"), "sorts 1 of the 720")
+  _ = release_together(team, challenges[..360])
+  _ = exec.stop(first_server, :kill, 10s)
+
+  server = start_server("1h")
+  _ = release_together("{team}more", challenges[360..])
+  server
+}
+
+// ## Scenes
+
+// Every gate wears out, and all 719 failures are found in front of a crowd, with a kill partway.
+// It needs a new game, and leaves a wrecked fountain.
+fn find_every_failure(challenges: [Text]) {
+  first_server = start_server("10ms")
+
+  // The fountain only runs while someone is connected, and commands keep coming.
+  _bystander = connect("help")
+  while not visit("look").contains("sorts 1 of the 720") { _ = tasks.sleep(100ms) }
+  var paid = release_together("early", challenges[..360])
+  _ = exec.stop(first_server, :kill, 10s)
+
+  server = start_server("1s")
+  _watchers = gather_watchers()
+  paid += release_together("late", challenges[360..])
+  if paid != 719 { panic("{paid} failures were paid for") }
+  must_contain(visit("failures"), "719 failures to fix.")
+  stop_cleanly(server)
+}
+
 // On a small server, many clients ask for the longest reply and never read it. That mustn't cost a
 // player their connection.
+// It needs a wrecked fountain, and leaves that as it was.
 fn play_through_a_flood() {
   server = start_server("1s", [exec.EnvVar { name: "STET_MEMORY", value: "32M" }])
+  must_be(wrecked)
   player = connect("help")
   _ = read_until(player, "scores, help, quit")
 
@@ -121,22 +173,24 @@ fn play_through_a_flood() {
   stop_cleanly(server)
 }
 
-fn for_every_gate(verb: Str) -> Text { perfect_gates.map(gate => "{verb} {gate}").join("\n") }
+// One builder, the mender, fixes every failure. This returns the line that signs them in again.
+// It needs a wrecked fountain, and leaves a perfect one, whose gates are all the mender's.
+fn mend() -> Text {
+  server = start_server("1s")
+  must_be(wrecked)
+  watchers = gather_watchers()
+  mended = visit("join mender\n{for_every_gate("build")}\nscores\nlook")
+  must_contain(mended, "You have 719 points.")
+  must_contain(mended, perfect)
+  _ = read_until(watchers[0], "* mender built 5 D E")
+  stop_cleanly(server)
 
-// The mender takes their gates out, and a new team finds every failure again, with a kill partway.
-// Returns the server that's left running.
-fn break_again(sign_in: Str, team: Str, challenges: [Text]) -> exec.Child {
-  first_server = start_server("1h")
-  must_contain(visit("{sign_in}\n{for_every_gate("remove")}\nlook"), "sorts 1 of the 720")
-  _ = release_together(team, challenges[..360])
-  _ = exec.stop(first_server, :kill, 10s)
-
-  server = start_server("1h")
-  _ = release_together("{team}more", challenges[360..])
-  server
+  rest = mended.cut_text("keep this line: ").1 else panic("no key in {mended}")
+  rest.cut('\n').0
 }
 
 // Fixing them a second time earns the mender nothing more.
+// It needs the mender's perfect fountain, and leaves another like it.
 fn mend_again(sign_in: Str, challenges: [Text]) {
   server = break_again(sign_in, "again", challenges)
   mended = visit("{sign_in}\nlook\n{for_every_gate("build")}\nscores")
@@ -149,7 +203,30 @@ fn mend_again(sign_in: Str, challenges: [Text]) {
   stop_cleanly(server)
 }
 
+// One player removes a gate just as another builds in its place. If the build is made, its builder
+// has heard of the removal first. Each try has new names, to stay within the pace.
+// It needs 8 A B to be free, and leaves the gates as they were.
+fn race_for_a_place() {
+  server = start_server("1h")
+  if visit("look").contains("8 A B") { panic("8 A B is taken") }
+  for i in 0..40 {
+    bo = connect("join bo{i}\nbuild 8 a b")
+    _ = read_until(bo, "Built 8 A B.")
+    ann = connect("join ann{i}")
+    _ = read_until(ann, "keep this line")
+
+    bo.add("remove 8 a b\nquit\n".bytes)
+    ann.add("build 8 a b\nremove 8 a b\nquit\n".bytes)
+    _ = read_until(bo, "Goodbye.")
+    (before, after) = read_until(ann, "Goodbye.").cut_text("Built 8 A B.")
+    if after is not none { must_contain(before, "* bo{i} removed 8 A B.") }
+  }
+
+  stop_cleanly(server)
+}
+
 // One commit fills the empty fountain. It pays what was forecast, and all of it survives a kill.
+// It needs the mender's perfect fountain, and leaves 24 unworn gates of the planner's.
 fn mend_by_plan(sign_in: Str, challenges: [Text]) {
   first_server = break_again(sign_in, "third", challenges)
   watchers = gather_watchers()
@@ -170,8 +247,10 @@ fn mend_by_plan(sign_in: Str, challenges: [Text]) {
 }
 
 // A backward row wears five of the planner's gates. Their renewals survive a kill.
+// It needs the planner's 24 unworn gates, and leaves them as good as new.
 fn renew_the_full_fountain() {
   first_server = start_server("1h")
+  must_have_unworn_gates()
   _ = release_together("wearer", List.filled(40, Text("challenge 99 98 97 96 95 94")))
   watchers = gather_watchers()
   spare_renewals = spare_gates.map(gate => "renew {gate}").join("\n")
@@ -184,12 +263,12 @@ fn renew_the_full_fountain() {
   _ = exec.stop(first_server, :kill, 10s)
 
   server = start_server("1h")
-  picture = visit("look")
-  if picture.count("50 swaps left  by planner") != 24 { panic("a renewal is missing: {picture}") }
+  must_have_unworn_gates()
   stop_cleanly(server)
 }
 
 // Every watcher hears of the rest once, after the same forty rows.
+// Any game will do, but its rows wear the gates, so it comes last.
 fn rest_before_a_crowd() {
   server = start_server("25ms")
   watchers = gather_watchers()
@@ -213,57 +292,14 @@ fn rest_before_a_crowd() {
   stop_cleanly(server)
 }
 
-// One player removes a gate just as another builds in its place. If the build is made, its builder
-// has heard of the removal first. Each try has new names, to stay within the pace.
-fn race_for_a_place() {
-  server = start_server("1h")
-  for i in 0..40 {
-    bo = connect("join bo{i}\nbuild 8 a b")
-    _ = read_until(bo, "Built 8 A B.")
-    ann = connect("join ann{i}")
-    _ = read_until(ann, "keep this line")
-
-    bo.add("remove 8 a b\nquit\n".bytes)
-    ann.add("build 8 a b\nremove 8 a b\nquit\n".bytes)
-    _ = read_until(bo, "Goodbye.")
-    (before, after) = read_until(ann, "Goodbye.").cut_text("Built 8 A B.")
-    if after is not none { must_contain(before, "* bo{i} removed 8 A B.") }
-  }
-
-  stop_cleanly(server)
-}
-
 fn main() {
   challenges = all_challenges()
-  first_server = start_server("10ms")
-
-  // The fountain only runs while someone is connected, and commands keep coming.
-  _bystander = connect("help")
-  while not visit("look").contains("sorts 1 of the 720") { _ = tasks.sleep(100ms) }
-  var paid = release_together("early", challenges[..360])
-  _ = exec.stop(first_server, :kill, 10s)
-
-  second_server = start_server("1s")
-  _first_watchers = gather_watchers()
-  paid += release_together("late", challenges[360..])
-  if paid != 719 { panic("{paid} failures were paid for") }
-  must_contain(visit("failures"), "719 failures to fix.")
-  stop_cleanly(second_server)
-
+  find_every_failure(challenges)
   play_through_a_flood()
-
-  server = start_server("1s")
-  watchers = gather_watchers()
-  mended = visit("join mender\n{for_every_gate("build")}\nscores\nlook")
-  must_contain(mended, "You have 719 points.")
-  must_contain(mended, "sorts 720 of the 720 arrangements, and has 0 failures to fix.")
-  _ = read_until(watchers[0], "* mender built 5 D E")
-  stop_cleanly(server)
-
-  sign_in = mended.cut_text("keep this line: ").1 else panic("no key in {mended}")
-  mend_again(sign_in.cut('\n').0, challenges)
+  sign_in = mend()
+  mend_again(sign_in, challenges)
   race_for_a_place()
-  mend_by_plan(sign_in.cut('\n').0, challenges)
+  mend_by_plan(sign_in, challenges)
   renew_the_full_fountain()
   rest_before_a_crowd()
 }
