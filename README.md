@@ -1,21 +1,31 @@
 # The Bubbling Number Fountain
 
-A shared sorting game, played over TCP. Rows of six numbers rise through tubes A to F. Builders
-connect pairs of tubes with gates, which send the smaller number left. Challengers look for rows
-that still surface out of order.
+This is a server for a shared sorting game, which people play over TCP with any line-by-line client.
 
-## Run it
-Build it with `stet build`, and then:
+Rows of six numbers rise through six tubes, A to F. A *gate* connects two tubes at a height from 1
+to 8, and sends the smaller of their numbers left. A row that still surfaces out of order is a
+*failure*. You earn points by finding failures, and by building gates that fix those that other
+players have found. A new fountain has ten of the twelve gates that would sort every row.
 
+## Start a server
+Build the program and run it:
+
+    stet build
     tmp/main --listen 127.0.0.1:7000
 
-It saves the game in `data`, or in the folder given by `--data`. `--beat 2s` makes the fountain run
-faster. Connect with any line-by-line client, such as `nc 127.0.0.1 7000`, and type `help`. The
-connection isn't encrypted.
+It saves the game in the folder `data`, or in the one that you give with `--data`. The fountain
+releases a row of its own at each *beat*, which is five seconds unless you set it, as in `--beat 2s`.
 
-    join ann
+## Play a first game
+Connect from another terminal, with `nc 127.0.0.1 7000`. This is how a game begins on a new
+fountain. You type the lines that are marked with `>`, without that mark. Your key, which is the long
+code after your name, will differ from this one.
+
+    Welcome to the Bubbling Number Fountain!
+    Type help for the commands, or join NAME to play.
+    > join ann
     Welcome, ann. To come back, keep this line: join ann a263f24b0b751b2ba8ec55dffb8f94f2
-    challenge 1 6 2 3 4 5
+    > challenge 1 6 2 3 4 5
               A   B   C   D   E   F
     surface   1   2   3   4   6   5   OUT OF ORDER
           5   1   2   3 ( 4)( 6)  5   D<>E
@@ -25,74 +35,88 @@ connection isn't encrypted.
           1   1   6   2   3   4   5
     release   1   6   2   3   4   5
     You found failure 162345, and earn 2 points!
-    build 1 b d
+    > build 1 b d
     Built 1 B D. The fountain sorts 576 of the 720 arrangements (it was 468).
     You fixed 1 failure, and earn 0 points.
+    > quit
+    Goodbye.
 
-## Limits
-The game is for people who mean well. If you run a server, know that:
-- One person may have several names, each with its own pace and its own payments. Someone with many
-  can wear out the gates and claim most failures in a moment. One address can sign up 100 at once,
-  and names are never freed.
-- A vandal can idle a good gate, by building a copy just under it, and then remove both. They can
-  also keep a useless gate from going idle, by rebuilding it.
-- A local or private address can take every connection.
-- Once a plan has been committed, a build from before plans refuses to open the saved game. So does
-  one from before `renew`, once a gate has been renewed.
+Read the picture from the bottom up. The numbers in brackets have just been swapped. Ann's gate
+earns her nothing, because the failure that it fixes is her own.
 
 ## How to play
 | Command | What it does |
 |-|-|
 | `join NAME`, `join NAME KEY` | Become a player, or come back as one. A visitor can only look on. |
 | `look` | Draw the gates, with their wear, and highlight the idle ones. |
+| `challenge 6 5 4 3 2 1` | Release a row of six numbers from 0 to 99. |
+| `failures`, `replay 162345` | List the rows that wait for a fix, or see one rise again. |
 | `build 3 A D`, `remove 3 A D` | Add or take out a gate between two tubes, at a height from 1 to 8. |
 | `renew 3 A D` | Make a gate as good as new where it stands, once it has 10 swaps left or fewer. |
 | `plan build 3 A D`, `plan remove 3 A D` | Add a step to your private plan, and see its forecast. |
 | `plan` | List the steps, and draw the gates that they would leave. |
-| `plan try 6 5 4 3 2 1` | See a row rise through those gates. It finds, wears and earns nothing. |
+| `plan try 6 5 4 3 2 1` | See a row rise through those gates. This trial finds, wears and earns nothing. |
 | `plan drop 2`, `plan clear` | Take out one step, or all of them. |
 | `commit` | Make all the steps as one move. |
-| `challenge 6 5 4 3 2 1` | Release a row of six numbers from 0 to 99. |
-| `failures`, `replay 162345` | List the rows that wait for a fix, or see one rise again. |
 | `watch`, `unwatch` | Start or stop seeing every row, with a replay of each failure. |
-| `scores`, `help`, `quit` | |
+| `scores`, `help`, `quit` | See the best players, list the commands, or leave. |
 
-- **Finding.** A failure is named by its arrangement, which is each number's place in the sorted
-  row. A new one earns from 1 to 10 points: the better the fountain sorts, the more it pays.
+- **Finding.** A failure is named by its *arrangement*, which is each number's place in the sorted
+  row. So `20 10 30 40 50 60` is 213456, and equal numbers count from left to right. A new failure
+  earns from 1 to 10 points: the better the fountain sorts, the more it's worth.
 - **Fixing.** A builder who makes another player's failure come out in order earns its worth too.
   An arrangement pays each player at most once for fixing it, as it does for finding it, and the two
   count separately. Fixing your own failure pays nothing, and doesn't use up that payment.
-- **Plans.** Each connection has a plan of up to 24 steps, until it commits, joins again or closes.
-  The forecast is what a commit would sort, fix and earn now. Only the final gates fix failures, and
-  no row can get in between steps. So removing and building a gate in one plan renews it, as yours.
-  A trial counts as a challenge toward your pace, and a commit as a build or removal for each step.
+- **Returns.** At every other beat, the fountain releases a known failure again, if there are any.
+  Its other rows are random.
+- **Wear.** A gate is gone after 50 swaps. It's *idle* once 20 random rows have passed since it was
+  built, or since its last swap or renewal. You may remove your own gates, and any that's idle.
+- **Renewing.** Any player may renew a worn gate, which gives it 50 swaps again. It becomes theirs,
+  except that another player's gate only changes hands if it's idle, and the reply says when it
+  hasn't. A renewal earns nothing, and can't be a step of a plan.
+- **Plans.** A plan lets you make up to 24 builds and removals as one move. Each connection has its
+  own, until it commits, joins again or closes. The forecast is what a commit would sort, fix and
+  earn now. Only the final gates fix failures, and no row can get in between steps. So you can
+  replace a gate with a new one of your own, by removing it and building it in one plan.
 - **Blocked steps.** A plan reserves nothing. If a drop, a move or a row makes a step impossible,
   the plan can't be added to, tried or committed until that step is dropped or is possible again.
-  A commit of a plan that's already blocked doesn't count toward your pace.
-- **Returns.** Every five seconds the fountain releases a row. Every other one is a known failure,
-  if there are any, and the rest are random.
+- **Pace.** You may challenge 5 times at once, and then every 5 seconds. You may build, remove or
+  renew 24 times at once, and then every 2 seconds. A trial counts as a challenge. A commit counts
+  once for each of its steps, unless its plan was already blocked.
 - **Rests.** The fountain rests while nobody is connected. It also rests once it has released 40 rows
   since anyone's last command, or since the server started, and then tells its watchers so. Any
   command wakes it.
-- **Wear.** A gate is gone after 50 swaps. It's idle once 20 random rows have passed since its last
-  swap or renewal, and then anyone may remove it.
-- **Renewing.** Any player may renew a worn gate, which gives it 50 swaps again. It becomes theirs,
-  except that another player's gate only changes hands if it's idle, and the reply says when it
-  hasn't. A renewal earns nothing, counts as a build toward your pace, and can't be a step of a plan.
+- **News.** A line that begins with `*` is news, and one that begins with `!` is a refusal. When a
+  build, removal, renewal, commit or challenge of yours is made, news of everything before it comes
+  ahead of its reply, and the rest follows.
 
-A line that begins with `*` is news, and one that begins with `!` is a refusal. When a build,
-removal, renewal, commit or challenge of yours is made, news of everything before it comes ahead of
-its reply, and the rest follows. NOTES.md has the smaller rules.
+NOTES.md has the smaller rules.
+
+## Limits
+The game is for people who mean well, and it can't stop these things:
+- One person may have several names, each with its own pace and its own payments. Someone with many
+  can wear out the gates and claim most failures in a moment. One address can sign up 100 at once,
+  and names are never freed.
+- A builder with a partner can be paid for fixing what they broke, once for each arrangement.
+- A vandal can make a good gate go idle, by building a copy just under it, and then remove both.
+  They can also keep a useless gate from going idle, by replacing it again and again.
+- A useful gate can also go idle by chance, and then anyone may remove it.
+
+If you run a server, you should also know these:
+- Connections aren't encrypted.
+- A local or private address can take every connection.
+- A burst of some 300 players can make even a prompt reader miss news.
+- Stop the server before you move or restore its folder. A running server goes on writing to the
+  folder that was moved.
+- After a kill, a journal (the file of saved moves) that has been cut short can open without its
+  later moves. A kill alone loses nothing.
+- Once a plan has been committed, a version of the server from before plans refuses to open the
+  saved game. So does one from before `renew`, once a gate has been renewed.
 
 ## What's proved
-These rules are proved of the moves themselves. The steps around a move are only tested:
-- reading your command, and passing it on unless you have no name or are too fast
-- saving the move, so that it survives a crash whole or not at all. It's only proved that you aren't
-  told a move's result until the store, which keeps the saved game, has confirmed a change.
-- sending you its news and its reply in order
-- choosing which refusal to give, and putting the result into words and pictures.
-
-The proofs take the store on trust, and don't rule out a panic or a hang.
+`stet prove` proves the rules below, for every input. They are about the moves themselves, and the
+next section has the steps around a move. The proofs take the store, which keeps the saved game, on
+trust. They don't rule out a panic or a hang.
 
 **Rows and gates**
 - Every row reaches the surface with exactly the numbers it started with. It meets every gate in
@@ -102,7 +126,7 @@ The proofs take the store on trust, and don't rule out a panic or a hang.
 - A gate starts with 50 swaps. Each row that's released wears it by one if it swaps there, and
   nothing else wears it.
 - Only the random rows count toward the 20 that make a gate idle, and any swap starts that count
-  again. That those rows are varied is only tested.
+  again.
 - A gate can be removed exactly when it's the player's own or idle, and no other is touched.
 - `renew` works on a gate exactly when it has 10 swaps left or fewer. It then has 50, and its count
   toward idleness starts again. It becomes the renewer's if it had no builder or was idle, and
@@ -113,9 +137,9 @@ The proofs take the store on trust, and don't rule out a panic or a hang.
 **Points**
 - A challenge is judged against the gates in place at its release. It's paid exactly when it comes
   out wrong, isn't known and hasn't paid that player before. Only the challenger is paid, and the
-  payment stays on record. How much a failure is worth is only tested.
+  payment stays on record.
 - Changing a row's numbers while keeping their order doesn't make it a new failure, and rows in
-  different orders are never the same one. Equal numbers count from left to right.
+  different orders are never the same one.
 - A build, a removal or a commit pays its builder, and nobody else, exactly the worth of the other
   players' failures that it fixed and that haven't paid them for a fix before. The fountain's own
   rows pay nobody, and nor does a fix by wear.
@@ -130,17 +154,15 @@ The proofs take the store on trust, and don't rule out a panic or a hang.
   returns. This holds from a new fountain on, but isn't checked when a saved game is opened.
 - While any failure is known, every second row that the fountain releases is one of them. They go in
   the order of their numbers, and none returns twice while another waits, whatever is found or fixed
-  meanwhile. That the rows keep coming is only tested.
+  meanwhile.
 
 **Rests**
-- Each command is noted as waking the fountain before it runs. The fountain only releases a row if
-  its count says that it isn't resting, and each row that's saved is counted. That the count starts
-  again, that it stops at 40 and that watchers are told are only tested.
+- Each command is noted as waking the fountain before it runs. The fountain only releases a row
+  after it has asked whether it's resting and been told no, and each row that's saved is counted.
 
 **Plans**
-- A step is added exactly when the plan has fewer than 24, and it and every earlier step would be
-  allowed in their turn. That your plan keeps your steps from one command to the next, and when it's
-  emptied, are only tested.
+- A step is added exactly when the plan has fewer than 24, and each step, including the new one,
+  would be allowed after those before it.
 - A commit leaves the gates as if its steps had been made one by one. If any of them would be
   refused, it changes nothing. It can't touch someone else's gate unless that's idle.
 - A commit only draws on your pace if the saved gates allow its whole plan. If they don't, it's
@@ -148,34 +170,45 @@ The proofs take the store on trust, and don't rule out a panic or a hang.
 - A commit is one change to the saved game, so no row meets half of it.
 - A commit fixes exactly the known failures that its final gates sort.
 - No `plan` command changes any gate, failure, score or news.
-- A commit sorts, fixes and pays exactly what a forecast made just before it would say. That you're
-  shown that forecast is only tested. So is the count of arrangements sorted, wherever it appears.
+- A commit sorts, fixes and pays exactly what a forecast made just before it would say.
 
-**Names**
+**Names and replies**
 - A name stays with its first key. You only get a name by signing up for a new one, or by giving a
-  key with the right SHA-256 hash, and your moves are made under that name. That a new connection
-  has no name, and that keys are long and differ, are only tested.
-- Text that's been written to a connection is sent before its next command runs. That each reply,
-  such as a new key, is written straight away is only tested.
-- What `look`, `failures` and `replay` show doesn't depend on anyone's key. For `scores`, the news,
-  the replies to moves, the log and the disk, it's only tested that no key is given away.
+  key with the right SHA-256 hash, and your moves are made under that name.
+- What `look`, `failures` and `replay` show doesn't depend on anyone's key.
+- You aren't told a move's result until the store has confirmed a change.
+- Text that's been written to a connection is sent before its next command runs.
 
 Five of those rules are also checked on every change, and nothing is saved if one is broken: a name
 stays with its first key, points are never taken away, a failure stays as found until it's fixed,
 a payment stays on record, and the points earned add up to those that go on record.
 
 ## What's only tested
-Whole games are compared with a plain model, which covers the amounts paid, wear, idleness,
-renewals, their news, and which row each beat releases. The real server is run on a simulated
-network and disk, for parsing, signing in, pictures, trials, drops, returns, news, pace, races, and
-points, commits and renewals that survive a crash. In drawn races, what each player reads is compared
-with what a bystander does, and rests are counted through drawn commands, restarts and full disks.
+These things are tested, but not proved:
+- **Commands.** The server reads your command, passes it on unless you have no name or are too fast,
+  chooses the right refusal, and puts the result into words and pictures.
+- **Saving.** A move survives a crash whole or not at all.
+- **News.** Your news and your replies come in order, and each reply, such as a new key, is written
+  straight away.
+- **Figures.** A failure is worth the right amount, and the count of arrangements sorted is right
+  wherever it appears.
+- **Beats.** The fountain's rows keep coming, and the random ones are varied.
+- **Rests.** The fountain rests when everyone has gone, and after 40 rows. A command starts that
+  count again, and watchers are told of the rest.
+- **Plans.** Your plan keeps your steps from one command to the next, and is emptied when it should
+  be. The forecast that you're shown is the one that the proof is about.
+- **Keys.** A new connection has no name, and keys are long and differ. No key is given away by
+  `scores`, the news, the replies to moves, the log or the disk.
 
-A script has the built server pay for all 719 failures in front of 500 watchers, and keep serving a
-player while 400 clients try to fill its memory. It then has one builder fix all 719, and after a
-kill fix them again for nothing. Another fixes them all with one commit of 24 steps, and a third
-renews the worn ones among those gates. It also races a build against a removal, and has the
-fountain rest in front of 500 watchers.
-
-The limit on wrong keys is tested apart from the server, since it spares local addresses and every
-test's client has one.
+`stet test --scripts` runs the tests. Besides the small ones beside each module, there are three
+kinds:
+- src/model.tests compares whole games with a plain model. That covers the amounts paid, wear,
+  idleness, renewals, their news, and which row each beat releases.
+- src/scenes/ runs the real server on a simulated network and disk, with races, crashes and full
+  disks. In drawn races, what each player reads is compared with what a bystander does. The limit on
+  wrong keys is tested apart from the server, since it spares local addresses and every scene's
+  client has one.
+- test/run.stet plays the largest game on the built server. All 719 failures are found in front of
+  500 watchers, and a player is still served while 400 clients try to fill the server's memory. The
+  failures are then fixed, by builds and by one commit of 24 steps, with kills in between. The script
+  also renews gates, races a build against a removal, and has the fountain rest before the crowd.

@@ -1,7 +1,7 @@
 import tasks
 
-// The figures are those in NOTES.md. A scene shows which limit each command has, but would miss a
-// wait that's only a little off.
+// The figures are those in README.md and NOTES.md. A scene shows which limit each command has, but
+// would miss a wait that's only a little off.
 test "each allowance comes back one at a time, and not a millisecond early or late" {
   (limit, burst, interval) = each((challenges, 5, 5s), (rebuilding, 24, 2s), (sign_ups, 100, 1m))
   for _ in 0..burst { keep_to(limit, "ann") }
