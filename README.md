@@ -139,7 +139,7 @@ trust. They don't rule out a panic or a hang.
   out wrong, isn't known and hasn't paid that player before. Only the challenger is paid, and the
   payment stays on record.
 - Changing a row's numbers while keeping their order doesn't make it a new failure, and rows in
-  different orders are never the same one.
+  different orders are never the same one. Equal numbers count from left to right.
 - A build, a removal or a commit pays its builder, and nobody else, exactly the worth of the other
   players' failures that it fixed and that haven't paid them for a fix before. The fountain's own
   rows pay nobody, and nor does a fix by wear.
